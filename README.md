@@ -1,0 +1,3 @@
+# Detachable gondola lift
+
+A simulated ski lift that resort software commands over TCP.

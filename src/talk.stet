@@ -1,0 +1,44 @@
+// Handles one connection: it reads each line, runs it as a command, and sends the reply.
+import net
+import shared_state
+import tasks
+import server/listener
+import ./command { Command }
+import ./report
+import ./state { Shared }
+
+const max_line_size = 256
+
+pub const options: listener.Options = listener.Options {
+  shutdown_timeout: 4s,
+  files_per_connection: 0,
+  limits: tasks.Limits { cpu: :per_slice(10s), memory: 1 << 20 },
+}
+
+pub fn handle_connection(edit connection: listener.Connection) {
+  loop {
+    connection.mark_idle()  // A shutdown doesn't wait for a connection that is between requests.
+    line = connection.read_line(max_line_size)
+    request = command.parse(line) catch e {
+      // A bad line closes the connection, since the client may be speaking some other protocol.
+      return connection.send("error {e.name}\n")
+    }
+
+    connection.send("{run(request)}\n")
+  }
+}
+
+fn run(request: Command) -> Text {
+  match request {
+    :poll => shared_state.read(Shared, lift => report.poll(lift))
+  }
+}
+
+// The listener calls this whenever a connection ends, unless handle_connection returned normally.
+pub fn send_goodbye(socket: net.Conn, reason: listener.EndReason) {
+  match reason {
+    :full => _ = Net.write(socket, "error server_full\n")
+    :too_long => _ = Net.write(socket, "error line_too_long\n")
+    :draining | :idle | :stopped(_) | :closed | :aborted => {}
+  }
+}
