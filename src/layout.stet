@@ -1,0 +1,20 @@
+// The lift's dimensions. A cabin passes, in each half of its loop:
+//
+//     arrival platform -> garage switch -> departure platform -> grip test -> launch -> line
+//
+// The rope drives the stations' conveyors too, so travel anywhere is measured in meters of rope.
+// That keeps the spacing independent of the rope's speed, and of its stops.
+
+pub const seats = 8
+pub const full_speed = 5  // meters a second
+pub const min_spacing = 40
+pub const line_length = 1200
+
+pub const arrival_travel = 100
+
+// The departure platform's conveyor can be geared up or down for each cabin, within this range.
+pub const min_travel = 150
+pub const usual_travel = 200
+pub const max_travel = 250
+
+pub const loop_length = 2 * (line_length + arrival_travel + usual_travel)
