@@ -1,17 +1,39 @@
 // Reads a line of the protocol as a command.
+import ./pacing { Capacity }
 
-pub type Command = poll
-pub type ParseError = bad_command
+// An hour at most, so that one command doesn't keep other clients waiting.
+type Seconds = Int where 0 <= it <= 3600
+
+pub type Command = poll | status | capacity(Capacity) | advance(Seconds)
+
+pub type ParseError = bad_command | out_of_range
 
 pub fn parse(line: [u8]) -> Command {
   text = line.utf8() else fail ParseError.bad_command
   match text.words().list() {
     ["poll"] => :poll
+    ["status"] => :status
+    ["capacity", riders] => :capacity(Capacity.of(number(riders)) else fail ParseError.out_of_range)
+    ["advance", seconds] => :advance(Seconds.of(number(seconds)) else fail ParseError.out_of_range)
     else => fail ParseError.bad_command
   }
+}
+
+fn number(word: Str) -> Int {
+  digits = word.trim_prefix("-")
+  if digits.is_empty() or not digits.bytes.all(b => b.is_digit()) { fail ParseError.bad_command }
+  word.to_int() else fail ParseError.out_of_range
 }
 
 expect parse("poll") == :poll
 expect parse("poll now") fails :bad_command
 expect parse("") fails :bad_command
 expect parse([0xff]) fails :bad_command
+expect parse(" capacity  2880 ") == :capacity(2880)
+expect parse("capacity 2881") fails :out_of_range
+expect parse("capacity -1") fails :out_of_range
+expect parse("capacity 99999999999999999999") fails :out_of_range
+expect parse("capacity 1.5") fails :bad_command
+expect parse("capacity -") fails :bad_command
+expect parse("advance 3600") == :advance(3600)
+expect parse("advance 3601") fails :out_of_range

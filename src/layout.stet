@@ -18,3 +18,10 @@ pub const usual_travel = 200
 pub const max_travel = 250
 
 pub const loop_length = 2 * (line_length + arrival_travel + usual_travel)
+
+// The garage feeds a cabin in only when no other is this near its switch, on either side.
+pub const switch_clearance = 20
+
+// The platforms' real lengths. A cabin creeps along them, at a fraction of the rope's speed.
+pub const arrival_platform_cm = 1000
+pub const departure_platform_cm = 2500

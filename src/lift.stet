@@ -1,6 +1,107 @@
 // The whole lift and its rules. Nothing here reads a clock or a socket.
-import ./cabin { Cabin, fleet_size }
+import ./cabin { Cabin, CabinIndex, Station, fleet_size }
+import ./layout { arrival_travel, full_speed, line_length, loop_length, switch_clearance }
+import ./pacing { Capacity, Pace }
 
-pub type Lift { pub readonly cabins: [Cabin; fleet_size] = [Cabin {}; fleet_size] }
+pub type Lift {
+  pub readonly seconds: Int = 0,
+  pub readonly rope: Int = 0,  // the odometer: how many meters the rope has moved
+  pub readonly cabins: [Cabin; fleet_size] = [Cabin {}; fleet_size],
+  pub readonly requested: Capacity = 0,
+  // Each station's latest booking. At first it's too long ago to hold up any cabin.
+  last_launches: [Int; 2] = [-loop_length; 2],
+}
 
 pub fn Lift.new() -> Lift { Lift {} }
+
+pub fn Lift.in_service(self) -> Int { @cabins.count(cabin => cabin.place is not :garaged) }
+
+// How many cabins the stations are working toward.
+pub fn Lift.wanted(self) -> Int { pacing.cabins_for(@requested) }
+
+pub fn Lift.request_capacity(edit self, capacity: Capacity) { @requested = capacity }
+
+pub fn Lift.advance(edit self, seconds: Int) {
+  for _ in 0..seconds { @run_one_second() }
+}
+
+fn Lift.run_one_second(edit self) {
+  @seconds += 1
+  for _ in 0..full_speed { @move_one_meter() }
+}
+
+fn Lift.move_one_meter(edit self) {
+  @rope += 1
+  for index in 0..fleet_size { @move_cabin(index) }
+  for station in Station.all { @feed_from_garage(station) }
+}
+
+// Hands the cabin on to its next place, if it has reached the end of this one.
+fn Lift.move_cabin(edit self, index: CabinIndex) {
+  match @cabins[index].place {
+    :garaged => {}
+    :arriving(switch_at) => if @rope == switch_at { @pass_switch(index) }
+    :departing(_, launch_at) => if @rope == launch_at { @launch(index) }
+    :on_rope(launched_at) => if @rope == launched_at + line_length { @unclamp(index) }
+  }
+}
+
+fn Lift.launch(edit self, index: CabinIndex) { @cabins[index].place = :on_rope(@rope) }
+
+fn Lift.unclamp(edit self, index: CabinIndex) {
+  edit cabin = @cabins[index]
+  cabin.station = cabin.station.opposite()
+  cabin.place = :arriving(@rope + arrival_travel)
+}
+
+fn Lift.pass_switch(edit self, index: CabinIndex) {
+  if @should_take_out(@cabins[index].station) {
+    @cabins[index].place = :garaged
+  } else {
+    @book_launch(index)
+  }
+}
+
+fn Lift.should_take_out(self, station: Station) -> Bool {
+  @wanted() == 0 or (@in_service() > @wanted() and @pace(station).is_early())
+}
+
+fn Lift.feed_from_garage(edit self, station: Station) {
+  if @in_service() >= @wanted() or not @is_switch_clear(station) { return }
+  if not @pace(station).has_room(@next_arrival(station)) { return }
+  index =
+    @cabins.find_where(cabin => cabin.station == station and cabin.place is :garaged) else return
+  @book_launch(index)
+}
+
+// Moves a cabin from the switch to the departure platform.
+fn Lift.book_launch(edit self, index: CabinIndex) {
+  station = @cabins[index].station
+  launch_at = @pace(station).next_launch()
+  @last_launches[Int(station)] = launch_at
+  @cabins[index].place = :departing(@rope, launch_at)
+}
+
+fn Lift.pace(self, station: Station) -> Pace {
+  Pace { now: @rope, last_launch: @last_launches[Int(station)], cabins: @wanted() }
+}
+
+fn Lift.is_switch_clear(self, station: Station) -> Bool {
+  @cabins.all(
+    cabin => cabin.station != station or match cabin.place {
+      :arriving(switch_at) => switch_at - @rope >= switch_clearance
+      :departing(entered_at, _) => @rope - entered_at >= switch_clearance
+      :garaged | :on_rope(_) => true
+    }
+  )
+}
+
+// The mark at which the next cabin reaches this station's switch. One that's still on the rope is
+// left out, as it's too far away to compete for a launch.
+fn Lift.next_arrival(self, station: Station) -> Int? {
+  marks = @cabins.filter_map(cabin => {
+    if cabin.station == station and cabin.place is :arriving(switch_at) { switch_at } else { none }
+  })
+
+  marks.min()
+}

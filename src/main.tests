@@ -10,10 +10,36 @@ fn send(connection: Str, text: Str) -> Text {
   write_bytes(connection, text, 1s).bytes().utf8_lossy()
 }
 
+fn cabin_line(id: Int) -> Text { send("poller", "poll\n").lines()[id] }
+
 test "a new lift has every cabin in the valley garage" with scenarios {
   with_server(() => {
-    cabins = List.filled_by(64, i => "cabin id={i + 1} place=valley_garage\n")
-    expect send("a", "poll\n") == "{cabins.join("")}end\n"
+    cabins = List.filled_by(64, i => "cabin id={i + 1} place=valley_garage at=0.00\n")
+    status = "lift time=0 requested=0 capacity=0 cabins=0 wanted=0\n"
+    expect send("a", "poll\n") == "{status}{cabins.join("")}end\n"
+    expect send("a", "status\n") == status
+  })
+}
+
+test "a poll follows a cabin around the loop and back into the garage" with scenarios {
+  with_server(() => {
+    expect send("a", "capacity 48\nadvance 15\n") == "ok\nok\n"
+    expect cabin_line(1).contains("place=valley_departure at=12.33")
+    expect send("a", "advance 100\n") == "ok\n"
+    expect cabin_line(1).contains("place=uphill at=424.00")
+    expect send("a", "advance 165\n") == "ok\n"
+    expect cabin_line(1).contains("place=mountain_arrival at=4.90")
+    expect send("a", "advance 60\ncapacity 0\n") == "ok\nok\n"
+    expect cabin_line(1).contains("place=downhill at=99.00")
+    expect send("a", "advance 241\n") == "ok\n"
+    expect cabin_line(1).contains("place=valley_garage at=0.00")
+  })
+}
+
+test "a number that's out of range changes nothing, and the connection stays open" with scenarios {
+  with_server(() => {
+    expect send("a", "capacity 100\ncapacity 2881\n") == "ok\nerror out_of_range\n"
+    expect send("a", "status\n").contains(" requested=100 ")
   })
 }
 

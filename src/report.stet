@@ -1,15 +1,52 @@
 // Writes the reply to a poll.
 import ./cabin { Cabin }
+import ./layout { arrival_platform_cm, arrival_travel, departure_platform_cm, full_speed }
 import ./lift { Lift }
+import ./pacing
 
 pub fn poll(lift: Lift) -> Text {
-  var reply = ""
-  for index, cabin in lift.cabins { reply.add("cabin id={index + 1} {place_fields(cabin)}\n") }
+  var reply = "{status(lift)}\n"
+  for index, cabin in lift.cabins {
+    reply.add("cabin id={index + 1} place={place_name(cabin)}")
+    reply.add(" at={meters(position_cm(cabin, lift.rope))}\n")
+  }
+
   reply + "end"
 }
 
-fn place_fields(cabin: Cabin) -> Text {
+pub fn status(lift: Lift) -> Text {
+  fields = [
+    "time={lift.seconds}",
+    "requested={lift.requested}",
+    "capacity={pacing.capacity_of(lift.in_service(), full_speed)}",
+    "cabins={lift.in_service()}",
+    "wanted={lift.wanted()}",
+  ]
+
+  "lift {fields.join(" ")}"
+}
+
+fn place_name(cabin: Cabin) -> Text {
   match cabin.place {
-    :garaged => "place={cabin.station.name}_garage"
+    :garaged => "{cabin.station.name}_garage"
+    :arriving(_) => "{cabin.station.name}_arrival"
+    :departing(_, _) => "{cabin.station.name}_departure"
+    :on_rope(_) => if cabin.station is :valley { "uphill" } else { "downhill" }
   }
 }
+
+// How far the cabin is from the start of its place.
+fn position_cm(cabin: Cabin, rope: Int) -> Int {
+  match cabin.place {
+    :garaged => 0
+    :arriving(switch_at) => {
+      (arrival_travel - (switch_at - rope)) * arrival_platform_cm / arrival_travel
+    }
+    :departing(entered_at, launch_at) => {
+      (rope - entered_at) * departure_platform_cm / (launch_at - entered_at)
+    }
+    :on_rope(launched_at) => (rope - launched_at) * 100
+  }
+}
+
+fn meters(cm: Int) -> Text { "{cm / 100}.{(cm % 100).zero_pad(2)}" }

@@ -20,8 +20,11 @@ pub fn handle_connection(edit connection: listener.Connection) {
     connection.mark_idle()  // A shutdown doesn't wait for a connection that is between requests.
     line = connection.read_line(max_line_size)
     request = command.parse(line) catch e {
+      connection.send("error {e.name}\n")
+
       // A bad line closes the connection, since the client may be speaking some other protocol.
-      return connection.send("error {e.name}\n")
+      if e is :bad_command { return }
+      continue
     }
 
     connection.send("{run(request)}\n")
@@ -30,8 +33,13 @@ pub fn handle_connection(edit connection: listener.Connection) {
 
 fn run(request: Command) -> Text {
   match request {
-    :poll => shared_state.read(Shared, lift => report.poll(lift))
+    :poll => return shared_state.read(Shared, lift => report.poll(lift))
+    :status => return shared_state.read(Shared, lift => report.status(lift))
+    :capacity(riders) => shared_state.change(Shared, (lift, _) => lift.request_capacity(riders))
+    :advance(seconds) => shared_state.change(Shared, (lift, _) => lift.advance(seconds))
   }
+
+  "ok"
 }
 
 // The listener calls this whenever a connection ends, unless handle_connection returned normally.

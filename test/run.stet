@@ -14,7 +14,7 @@ fn main() {
 
   client = net.connect("127.0.0.1", port)
   client.add("poll\n".bytes)
-  if not (client.next() else []).starts_with("cabin id=1 ") { panic("wrong reply to a poll") }
+  if not (client.next() else []).starts_with("lift time=") { panic("wrong reply to a poll") }
 
   // On Windows, :term is a kill.
   stopped = exec.stop(server, :term, 10s)
