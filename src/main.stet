@@ -1,4 +1,4 @@
-// gondola --listen HOST:PORT
+// gondola --listen HOST:PORT [--manual-clock]
 //
 // Simulates a detachable gondola lift, which clients command over TCP. README.md has the protocol.
 
@@ -11,11 +11,12 @@ import ./talk
 
 data Options is cli.Cli {
   listen: net.Address,  // where clients connect
+  manual_clock: Bool,   // time passes only by the advance command
 }
 
 // The exit code is 2 for a bad option, and 1 for any other failure.
 fn main() {
-  Options { listen: address } = cli.read<Options>("gondola")
+  Options { listen: address, manual_clock } = cli.read<Options>("gondola")
   with Shared = state.new() {
     has_listened = listener.serve(
       address.host,
@@ -24,6 +25,7 @@ fn main() {
       port => Console.line("listening on {address.line_with_port(port)}"),
       connection => talk.handle_connection(edit connection),
       talk.send_goodbye,
+      background: () => if not manual_clock { state.run_in_real_time() },
     )
     if not has_listened { tasks.quit(1) }
   }

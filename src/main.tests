@@ -1,7 +1,11 @@
 // These tests run the real main on a simulated network and clock.
-import server/scenarios { checkpoint, send_sigterm, write_bytes }
+import server/scenarios { checkpoint, send_sigterm, wait, write_bytes }
 
 fn with_server(scenario: fn()) {
+  scenarios.run(main, settings: ["--listen", "127.0.0.1:8090", "--manual-clock"], scenario)
+}
+
+fn with_real_time_server(scenario: fn()) {
   scenarios.run(main, settings: ["--listen", "127.0.0.1:8090"], scenario)
 }
 
@@ -53,8 +57,23 @@ test "a line that isn't a command closes the connection" with scenarios {
   })
 }
 
-test "a shutdown doesn't wait for an idle client" with scenarios {
+test "the lift runs in real time with no client, and advance skips ahead" with scenarios {
+  with_real_time_server(() => {
+    wait(100.5s)
+    expect send("a", "status\n").starts_with("lift time=100 ")
+    expect send("a", "advance 50\nstatus\n").starts_with("ok\nlift time=150 ")
+  })
+}
+
+test "a manual clock stands still" with scenarios {
   with_server(() => {
+    wait(100s)
+    expect send("a", "status\n").starts_with("lift time=0 ")
+  })
+}
+
+test "a shutdown doesn't wait for an idle client" with scenarios {
+  with_real_time_server(() => {
     expect send("a", "poll\n").ends_with("end\n")
     since = checkpoint()
     send_sigterm()
