@@ -1,8 +1,10 @@
 // One cabin, and the places where it can be.
+import ./layout { arrival_travel, line_length, seats }
 
 pub const fleet_size = 64
 
 pub type CabinIndex = Int where 0 <= it < fleet_size
+pub type Riders = Int where 0 <= it <= seats
 
 pub type Station = valley | mountain
 
@@ -22,4 +24,16 @@ pub type Place =
 pub data Cabin {
   station: Station = :valley,  // On the rope, this is the station that it left.
   place: Place = :garaged,
+  riders: Riders = 0,
+}
+
+// The mark at which the cabin's riders step off, or none if it isn't taking anyone anywhere.
+pub fn Cabin.ride_ends_at(self) -> Int? {
+  if @riders == 0 { return none }
+  match @place {
+    :garaged => none
+    :departing(_, launch_at) => launch_at + line_length + arrival_travel
+    :on_rope(launched_at) => launched_at + line_length + arrival_travel
+    :arriving(switch_at) => switch_at
+  }
 }

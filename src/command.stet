@@ -1,10 +1,12 @@
 // Reads a line of the protocol as a command.
+import ./cabin { Station }
+import ./lift { Crowd }
 import ./pacing { Capacity }
 
 // An hour at most, so that one command doesn't keep other clients waiting.
 type Seconds = Int where 0 <= it <= 3600
 
-pub type Command = poll | status | capacity(Capacity) | advance(Seconds)
+pub type Command = poll | status | capacity(Capacity) | advance(Seconds) | riders(Station, Crowd)
 
 pub type ParseError = bad_command | out_of_range
 
@@ -15,6 +17,10 @@ pub fn parse(line: [u8]) -> Command {
     ["status"] => :status
     ["capacity", riders] => :capacity(Capacity.of(number(riders)) else fail ParseError.out_of_range)
     ["advance", seconds] => :advance(Seconds.of(number(seconds)) else fail ParseError.out_of_range)
+    ["riders", name, count] => {
+      station = Station.from_name(name) else fail ParseError.bad_command
+      :riders(station, Crowd.of(number(count)) else fail ParseError.out_of_range)
+    }
     else => fail ParseError.bad_command
   }
 }
@@ -37,3 +43,6 @@ expect parse("capacity 1.5") fails :bad_command
 expect parse("capacity -") fails :bad_command
 expect parse("advance 3600") == :advance(3600)
 expect parse("advance 3601") fails :out_of_range
+expect parse("riders mountain 9") == :riders(:mountain, 9)
+expect parse("riders valley 1000001") fails :out_of_range
+expect parse("riders moon 9") fails :bad_command

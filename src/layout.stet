@@ -17,6 +17,9 @@ pub const min_travel = 150
 pub const usual_travel = 200
 pub const max_travel = 250
 
+// Riders board this far before the launch. They step off as their cabin reaches the far switch.
+pub const boarding_lead = 75
+
 pub const loop_length = 2 * (line_length + arrival_travel + usual_travel)
 
 // The garage feeds a cabin in only when no other is this near its switch, on either side.

@@ -1,13 +1,23 @@
 // The whole lift and its rules. Nothing here reads a clock or a socket.
 import ./cabin { Cabin, CabinIndex, Station, fleet_size }
-import ./layout { arrival_travel, full_speed, line_length, loop_length, switch_clearance }
+import ./layout {
+  arrival_travel, boarding_lead, full_speed, line_length, loop_length, seats, switch_clearance,
+}
 import ./pacing { Capacity, Pace }
+
+pub const max_queue = 1_000_000
+
+pub type Crowd = Int where 0 <= it <= max_queue
+pub type Refusal = queue_full
 
 pub type Lift {
   pub readonly seconds: Int = 0,
   pub readonly rope: Int = 0,  // the odometer: how many meters the rope has moved
   pub readonly cabins: [Cabin; fleet_size] = [Cabin {}; fleet_size],
   pub readonly requested: Capacity = 0,
+  pub readonly boarded: Int = 0,
+  pub readonly alighted: Int = 0,
+  queues: [Size; 2] = [0; 2],
   // Each station's latest booking. At first it's too long ago to hold up any cabin.
   last_launches: [Int; 2] = [-loop_length; 2],
 }
@@ -18,6 +28,26 @@ pub fn Lift.in_service(self) -> Int { @cabins.count(cabin => cabin.place is not 
 
 // How many cabins the stations are working toward.
 pub fn Lift.wanted(self) -> Int { pacing.cabins_for(@requested) }
+
+pub fn Lift.waiting(self, station: Station) -> Int { @queues[Int(station)] }
+
+pub fn Lift.is_boarding(self) -> Bool { @wanted() > 0 }
+
+pub fn Lift.aboard(self) -> Int { @cabins.sum(cabin => cabin.riders) }
+
+pub fn Lift.is_empty(self) -> Bool { @cabins.all(cabin => cabin.riders == 0) }
+
+// How long it will take until everyone who is now on board has stepped off. It's exact, since a
+// cabin's launch is booked before anyone boards it.
+pub fn Lift.seconds_to_clear(self) -> Int {
+  last_mark = @cabins.filter_map(cabin => cabin.ride_ends_at()).max() else return 0
+  (last_mark - @rope).ceil_div(full_speed)
+}
+
+pub fn Lift.add_riders(edit self, station: Station, count: Crowd) {
+  if @waiting(station) + count > max_queue { fail Refusal.queue_full }
+  @queues[Int(station)] += count
+}
 
 pub fn Lift.request_capacity(edit self, capacity: Capacity) { @requested = capacity }
 
@@ -41,9 +71,20 @@ fn Lift.move_cabin(edit self, index: CabinIndex) {
   match @cabins[index].place {
     :garaged => {}
     :arriving(switch_at) => if @rope == switch_at { @pass_switch(index) }
-    :departing(_, launch_at) => if @rope == launch_at { @launch(index) }
+    :departing(_, launch_at) => {
+      if @rope == launch_at - boarding_lead and @is_boarding() { @board(index) }
+      if @rope == launch_at { @launch(index) }
+    }
     :on_rope(launched_at) => if @rope == launched_at + line_length { @unclamp(index) }
   }
+}
+
+fn Lift.board(edit self, index: CabinIndex) {
+  station = @cabins[index].station
+  count = min(@waiting(station), seats - @cabins[index].riders)
+  @queues[Int(station)] -= count
+  @cabins[index].riders += count
+  @boarded += count
 }
 
 fn Lift.launch(edit self, index: CabinIndex) { @cabins[index].place = :on_rope(@rope) }
@@ -55,6 +96,8 @@ fn Lift.unclamp(edit self, index: CabinIndex) {
 }
 
 fn Lift.pass_switch(edit self, index: CabinIndex) {
+  @alighted += @cabins[index].riders
+  @cabins[index].riders = 0
   if @should_take_out(@cabins[index].station) {
     @cabins[index].place = :garaged
   } else {

@@ -59,3 +59,29 @@ test "a change of one cabin isn't absorbed by the stations' slack" {
   expect_to_settle(cabins, cabins + 1)
   expect_to_settle(cabins + 1, cabins)
 }
+
+test "with queues at both ends, the lift carries the capacity that was asked for" {
+  capacity = each(48, 1000, 2880)
+  var lift = Lift.new()
+  lift.request_capacity(capacity)
+  lift.advance(600)
+  for station in Station.all { lift.add_riders(station, 5000) }
+  lift.advance(3600)
+  for station in Station.all {
+    carried = 5000 - lift.waiting(station)
+    expect capacity <= carried <= capacity + 48
+  }
+}
+
+test "riders on a lift that's closing are carried to the far station first" {
+  var lift = running_with(60)
+  lift.add_riders(:mountain, 3)
+  while lift.is_empty() { lift.advance(1) }
+  lift.request_capacity(0)
+  expect lift.seconds_to_clear() == 275
+  lift.advance(274)
+  expect lift.cabins.any(c => c.riders == 3 and c.station is :valley and c.place is :arriving(_))
+  expect not lift.is_empty()
+  lift.advance(1)
+  expect lift.is_empty() and lift.alighted == 3
+}

@@ -1,4 +1,5 @@
 // These tests run the real main on a simulated network and clock.
+import tasks
 import server/scenarios { checkpoint, send_sigterm, wait, write_bytes }
 
 fn with_server(scenario: fn()) {
@@ -18,8 +19,9 @@ fn cabin_line(id: Int) -> Text { send("poller", "poll\n").lines()[id] }
 
 test "a new lift has every cabin in the valley garage" with scenarios {
   with_server(() => {
-    cabins = List.filled_by(64, i => "cabin id={i + 1} place=valley_garage at=0.00\n")
-    status = "lift time=0 requested=0 capacity=0 cabins=0 wanted=0\n"
+    cabins = List.filled_by(64, i => "cabin id={i + 1} place=valley_garage at=0.00 riders=0\n")
+    status = "lift time=0 requested=0 capacity=0 cabins=0 wanted=0 boarding=no "
+      + "valley_queue=0 mountain_queue=0 boarded=0 alighted=0 aboard=0 empty=yes clear_in=0\n"
     expect send("a", "poll\n") == "{status}{cabins.join("")}end\n"
     expect send("a", "status\n") == status
   })
@@ -54,6 +56,30 @@ test "a line that isn't a command closes the connection" with scenarios {
     expect reply.is_closed()
 
     expect send("b", "{"x".repeat(257)}\n") == "error line_too_long\n"
+  })
+}
+
+test "closing brings everyone off, and the status counts down to empty" with scenarios {
+  with_server(() => {
+    expect send("a", "capacity 2880\nriders valley 20\nadvance 20\ncapacity 0\n")
+      == "ok\n".repeat(4)
+    expect cabin_line(1).ends_with(" riders=8")
+    expect send("a", "status\n").ends_with("boarded=8 alighted=0 aboard=8 empty=no clear_in=271\n")
+    expect send("a", "advance 270\nstatus\n").ends_with("aboard=8 empty=no clear_in=1\n")
+    expect send("a", "advance 1\nstatus\n").ends_with(
+      "valley_queue=12 mountain_queue=0 boarded=8 alighted=8 aboard=0 empty=yes clear_in=0\n"
+    )
+  })
+}
+
+test "clients that add riders at once can't overfill a queue" with scenarios {
+  with_server(() => {
+    replies = simulate(only: [], () => {
+      tasks.map_index(3, i => send("client-{i}", "riders valley 500000\n"))
+    })
+
+    expect replies.sorted() == ["error queue_full\n", "ok\n", "ok\n"]
+    expect send("a", "status\n").contains(" valley_queue=1000000 mountain_queue=0 ")
   })
 }
 

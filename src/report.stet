@@ -8,7 +8,7 @@ pub fn poll(lift: Lift) -> Text {
   var reply = "{status(lift)}\n"
   for index, cabin in lift.cabins {
     reply.add("cabin id={index + 1} place={place_name(cabin)}")
-    reply.add(" at={meters(position_cm(cabin, lift.rope))}\n")
+    reply.add(" at={meters(position_cm(cabin, lift.rope))} riders={cabin.riders}\n")
   }
 
   reply + "end"
@@ -21,6 +21,14 @@ pub fn status(lift: Lift) -> Text {
     "capacity={pacing.capacity_of(lift.in_service(), full_speed)}",
     "cabins={lift.in_service()}",
     "wanted={lift.wanted()}",
+    "boarding={yes_or_no(lift.is_boarding())}",
+    "valley_queue={lift.waiting(:valley)}",
+    "mountain_queue={lift.waiting(:mountain)}",
+    "boarded={lift.boarded}",
+    "alighted={lift.alighted}",
+    "aboard={lift.aboard()}",
+    "empty={yes_or_no(lift.is_empty())}",
+    "clear_in={lift.seconds_to_clear()}",
   ]
 
   "lift {fields.join(" ")}"
@@ -50,3 +58,7 @@ fn position_cm(cabin: Cabin, rope: Int) -> Int {
 }
 
 fn meters(cm: Int) -> Text { "{cm / 100}.{(cm % 100).zero_pad(2)}" }
+
+fn yes_or_no(answer: Bool) -> Str {
+  if answer { "yes" } else { "no" }
+}

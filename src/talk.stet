@@ -27,7 +27,8 @@ pub fn handle_connection(edit connection: listener.Connection) {
       continue
     }
 
-    connection.send("{run(request)}\n")
+    reply = run(request) catch refusal { "error {refusal.name}" }
+    connection.send("{reply}\n")
   }
 }
 
@@ -37,6 +38,9 @@ fn run(request: Command) -> Text {
     :status => return shared_state.read(Shared, lift => report.status(lift))
     :capacity(riders) => shared_state.change(Shared, (lift, _) => lift.request_capacity(riders))
     :advance(seconds) => shared_state.change(Shared, (lift, _) => lift.advance(seconds))
+    :riders(station, count) => {
+      shared_state.change(Shared, (lift, _) => lift.add_riders(station, count))
+    }
   }
 
   "ok"
