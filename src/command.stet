@@ -2,11 +2,18 @@
 import ./cabin { Station }
 import ./lift { Crowd }
 import ./pacing { Capacity }
+import ./wind { Wind }
 
 // An hour at most, so that one command doesn't keep other clients waiting.
 type Seconds = Int where 0 <= it <= 3600
 
-pub type Command = poll | status | capacity(Capacity) | advance(Seconds) | riders(Station, Crowd)
+pub type Command =
+  | poll
+  | status
+  | capacity(Capacity)
+  | advance(Seconds)
+  | riders(Station, Crowd)
+  | wind(Wind)
 
 pub type ParseError = bad_command | out_of_range
 
@@ -21,6 +28,7 @@ pub fn parse(line: [u8]) -> Command {
       station = Station.from_name(name) else fail ParseError.bad_command
       :riders(station, Crowd.of(number(count)) else fail ParseError.out_of_range)
     }
+    ["wind", speed] => :wind(Wind.of(number(speed)) else fail ParseError.out_of_range)
     else => fail ParseError.bad_command
   }
 }
@@ -46,3 +54,5 @@ expect parse("advance 3601") fails :out_of_range
 expect parse("riders mountain 9") == :riders(:mountain, 9)
 expect parse("riders valley 1000001") fails :out_of_range
 expect parse("riders moon 9") fails :bad_command
+expect parse("wind 300") == :wind(300)
+expect parse("wind 301") fails :out_of_range

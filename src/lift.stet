@@ -1,9 +1,8 @@
 // The whole lift and its rules. Nothing here reads a clock or a socket.
 import ./cabin { Cabin, CabinIndex, Station, fleet_size }
-import ./layout {
-  arrival_travel, boarding_lead, full_speed, line_length, loop_length, seats, switch_clearance,
-}
+import ./layout { arrival_travel, boarding_lead, line_length, loop_length, seats, switch_clearance }
 import ./pacing { Capacity, Pace }
+import ./wind { Wind, weather }
 
 pub const max_queue = 1_000_000
 
@@ -15,6 +14,7 @@ pub type Lift {
   pub readonly rope: Int = 0,  // the odometer: how many meters the rope has moved
   pub readonly cabins: [Cabin; fleet_size] = [Cabin {}; fleet_size],
   pub readonly requested: Capacity = 0,
+  pub readonly wind: Wind = 0,
   pub readonly boarded: Int = 0,
   pub readonly alighted: Int = 0,
   queues: [Size; 2] = [0; 2],
@@ -27,7 +27,12 @@ pub fn Lift.new() -> Lift { Lift {} }
 pub fn Lift.in_service(self) -> Int { @cabins.count(cabin => cabin.place is not :garaged) }
 
 // How many cabins the stations are working toward.
-pub fn Lift.wanted(self) -> Int { pacing.cabins_for(@requested) }
+pub fn Lift.wanted(self) -> Int {
+  if weather(@wind).is_open { pacing.cabins_for(@requested) } else { 0 }
+}
+
+// Meters a second.
+pub fn Lift.speed(self) -> Int { weather(@wind).speed }
 
 pub fn Lift.waiting(self, station: Station) -> Int { @queues[Int(station)] }
 
@@ -41,7 +46,7 @@ pub fn Lift.is_empty(self) -> Bool { @cabins.all(cabin => cabin.riders == 0) }
 // cabin's launch is booked before anyone boards it.
 pub fn Lift.seconds_to_clear(self) -> Int {
   last_mark = @cabins.filter_map(cabin => cabin.ride_ends_at()).max() else return 0
-  (last_mark - @rope).ceil_div(full_speed)
+  (last_mark - @rope).ceil_div(weather(@wind).forecast_speed())
 }
 
 pub fn Lift.add_riders(edit self, station: Station, count: Crowd) {
@@ -51,13 +56,15 @@ pub fn Lift.add_riders(edit self, station: Station, count: Crowd) {
 
 pub fn Lift.request_capacity(edit self, capacity: Capacity) { @requested = capacity }
 
+pub fn Lift.set_wind(edit self, wind: Wind) { @wind = wind }
+
 pub fn Lift.advance(edit self, seconds: Int) {
   for _ in 0..seconds { @run_one_second() }
 }
 
 fn Lift.run_one_second(edit self) {
   @seconds += 1
-  for _ in 0..full_speed { @move_one_meter() }
+  for _ in 0..@speed() { @move_one_meter() }
 }
 
 fn Lift.move_one_meter(edit self) {

@@ -85,3 +85,42 @@ test "riders on a lift that's closing are carried to the far station first" {
   lift.advance(1)
   expect lift.is_empty() and lift.alighted == 3
 }
+
+test "each band of wind has its speed, and the lift closes from a gale up" {
+  (wind, speed, is_boarding) = each(
+    (49, 5, true),
+    (50, 3, true),
+    (69, 3, true),
+    (70, 2, false),
+    (89, 2, false),
+    (90, 0, false),
+  )
+  var lift = running_with(30)
+  lift.add_riders(:valley, 100)
+  lift.set_wind(wind)
+  lift.advance(100)
+  expect lift.rope == 3000 + 100 * speed
+  expect (lift.boarded > 0) == is_boarding
+}
+
+test "a storm holds riders where they are, and they're brought off once it eases" {
+  var lift = running_with(60)
+  lift.add_riders(:valley, 500)
+  lift.advance(100)
+  lift.set_wind(120)
+  forecast = lift.seconds_to_clear()
+  lift.advance(1000)
+  expect lift.aboard() == 80 and lift.seconds_to_clear() == forecast
+
+  lift.set_wind(80)
+  lift.advance(forecast - 1)
+  expect not lift.is_empty()
+  lift.advance(1)
+  expect lift.is_empty() and lift.alighted == 80
+
+  lift.advance(100)
+  expect lift.in_service() == 0
+  lift.set_wind(0)
+  lift.advance(3600)
+  lift.expect_even_line(60)
+}

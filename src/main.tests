@@ -20,7 +20,7 @@ fn cabin_line(id: Int) -> Text { send("poller", "poll\n").lines()[id] }
 test "a new lift has every cabin in the valley garage" with scenarios {
   with_server(() => {
     cabins = List.filled_by(64, i => "cabin id={i + 1} place=valley_garage at=0.00 riders=0\n")
-    status = "lift time=0 requested=0 capacity=0 cabins=0 wanted=0 boarding=no "
+    status = "lift time=0 speed=5 wind=0 requested=0 capacity=0 cabins=0 wanted=0 boarding=no "
       + "valley_queue=0 mountain_queue=0 boarded=0 alighted=0 aboard=0 empty=yes clear_in=0\n"
     expect send("a", "poll\n") == "{status}{cabins.join("")}end\n"
     expect send("a", "status\n") == status
@@ -69,6 +69,14 @@ test "closing brings everyone off, and the status counts down to empty" with sce
     expect send("a", "advance 1\nstatus\n").ends_with(
       "valley_queue=12 mountain_queue=0 boarded=8 alighted=8 aboard=0 empty=yes clear_in=0\n"
     )
+  })
+}
+
+test "a strong wind slows the rope, and the status shows the capacity that's lost" with scenarios {
+  with_server(() => {
+    expect send("a", "capacity 2400\nadvance 600\nwind 55\n") == "ok\n".repeat(3)
+    expect send("a", "status\n")
+      .contains(" speed=3 wind=55 requested=2400 capacity=1440 cabins=50 ")
   })
 }
 

@@ -1,6 +1,6 @@
 // Writes the reply to a poll.
 import ./cabin { Cabin }
-import ./layout { arrival_platform_cm, arrival_travel, departure_platform_cm, full_speed }
+import ./layout { arrival_platform_cm, arrival_travel, departure_platform_cm }
 import ./lift { Lift }
 import ./pacing
 
@@ -17,8 +17,10 @@ pub fn poll(lift: Lift) -> Text {
 pub fn status(lift: Lift) -> Text {
   fields = [
     "time={lift.seconds}",
+    "speed={lift.speed()}",
+    "wind={lift.wind}",
     "requested={lift.requested}",
-    "capacity={pacing.capacity_of(lift.in_service(), full_speed)}",
+    "capacity={pacing.capacity_of(lift.in_service(), lift.speed())}",
     "cabins={lift.in_service()}",
     "wanted={lift.wanted()}",
     "boarding={yes_or_no(lift.is_boarding())}",

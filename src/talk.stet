@@ -38,6 +38,7 @@ fn run(request: Command) -> Text {
     :status => return shared_state.read(Shared, lift => report.status(lift))
     :capacity(riders) => shared_state.change(Shared, (lift, _) => lift.request_capacity(riders))
     :advance(seconds) => shared_state.change(Shared, (lift, _) => lift.advance(seconds))
+    :wind(speed) => shared_state.change(Shared, (lift, _) => lift.set_wind(speed))
     :riders(station, count) => {
       shared_state.change(Shared, (lift, _) => lift.add_riders(station, count))
     }
