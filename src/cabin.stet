@@ -2,9 +2,13 @@
 import ./layout { arrival_travel, line_length, seats }
 
 pub const fleet_size = 64
+pub const min_grip = 80
 
 pub type CabinIndex = Int where 0 <= it < fleet_size
 pub type Riders = Int where 0 <= it <= seats
+
+// Clamping force, as a percentage of a new grip's.
+pub type Grip = Int where 0 <= it <= 100
 
 pub type Station = valley | mountain
 
@@ -19,21 +23,28 @@ pub type Place =
   | garaged
   | arriving(switch_at: Int)
   | departing(entered_at: Int, launch_at: Int)
+  | held  // at the grip test, which it failed
   | on_rope(launched_at: Int)
 
 pub data Cabin {
   station: Station = :valley,  // On the rope, this is the station that it left.
   place: Place = :garaged,
   riders: Riders = 0,
+  grip: Grip = 100,         // The lift only learns this when it tests the grip.
+  is_faulty: Bool = false,  // It failed a test, and hasn't been repaired since.
 }
 
 // The mark at which the cabin's riders step off, or none if it isn't taking anyone anywhere.
 pub fn Cabin.ride_ends_at(self) -> Int? {
   if @riders == 0 { return none }
   match @place {
-    :garaged => none
+    :garaged | :held => none
     :departing(_, launch_at) => launch_at + line_length + arrival_travel
     :on_rope(launched_at) => launched_at + line_length + arrival_travel
     :arriving(switch_at) => switch_at
   }
+}
+
+pub fn Cabin.is_spare_at(self, station: Station) -> Bool {
+  @station == station and @place is :garaged and not @is_faulty
 }

@@ -1,5 +1,5 @@
 // Reads a line of the protocol as a command.
-import ./cabin { Station }
+import ./cabin { CabinIndex, Grip, Station, fleet_size }
 import ./lift { Crowd }
 import ./pacing { Capacity }
 import ./wind { Wind }
@@ -14,6 +14,10 @@ pub type Command =
   | advance(Seconds)
   | riders(Station, Crowd)
   | wind(Wind)
+  | grip(CabinIndex, Grip)
+  | repair(CabinIndex)
+  | stop
+  | start
 
 pub type ParseError = bad_command | out_of_range
 
@@ -29,8 +33,21 @@ pub fn parse(line: [u8]) -> Command {
       :riders(station, Crowd.of(number(count)) else fail ParseError.out_of_range)
     }
     ["wind", speed] => :wind(Wind.of(number(speed)) else fail ParseError.out_of_range)
+    ["grip", id, force] => {
+      :grip(cabin_index(id), Grip.of(number(force)) else fail ParseError.out_of_range)
+    }
+    ["repair", id] => :repair(cabin_index(id))
+    ["stop"] => :stop
+    ["start"] => :start
     else => fail ParseError.bad_command
   }
+}
+
+// Clients number the cabins from 1.
+fn cabin_index(word: Str) -> CabinIndex {
+  id = number(word)
+  if not (1 <= id <= fleet_size) { fail ParseError.out_of_range }
+  id - 1
 }
 
 fn number(word: Str) -> Int {
@@ -56,3 +73,8 @@ expect parse("riders valley 1000001") fails :out_of_range
 expect parse("riders moon 9") fails :bad_command
 expect parse("wind 300") == :wind(300)
 expect parse("wind 301") fails :out_of_range
+expect parse("grip 1 0") == :grip(0, 0)
+expect parse("grip 1 101") fails :out_of_range
+expect parse("repair 64") == :repair(63)
+expect parse("repair 0") fails :out_of_range
+expect parse("repair 65") fails :out_of_range

@@ -1,5 +1,5 @@
 // The whole lift and its rules. Nothing here reads a clock or a socket.
-import ./cabin { Cabin, CabinIndex, Station, fleet_size }
+import ./cabin { Cabin, CabinIndex, Grip, Station, fleet_size, min_grip }
 import ./layout { arrival_travel, boarding_lead, line_length, loop_length, seats, switch_clearance }
 import ./pacing { Capacity, Pace }
 import ./wind { Wind, weather }
@@ -7,7 +7,8 @@ import ./wind { Wind, weather }
 pub const max_queue = 1_000_000
 
 pub type Crowd = Int where 0 <= it <= max_queue
-pub type Refusal = queue_full
+pub type Refusal = queue_full | not_in_garage
+pub type Motion = running | stopped | grip_fault | recovering | wind_hold
 
 pub type Lift {
   pub readonly seconds: Int = 0,
@@ -15,6 +16,7 @@ pub type Lift {
   pub readonly cabins: [Cabin; fleet_size] = [Cabin {}; fleet_size],
   pub readonly requested: Capacity = 0,
   pub readonly wind: Wind = 0,
+  is_stopped: Bool = false,  // by a command or a failed grip, until someone starts it
   pub readonly boarded: Int = 0,
   pub readonly alighted: Int = 0,
   queues: [Size; 2] = [0; 2],
@@ -28,11 +30,24 @@ pub fn Lift.in_service(self) -> Int { @cabins.count(cabin => cabin.place is not 
 
 // How many cabins the stations are working toward.
 pub fn Lift.wanted(self) -> Int {
-  if weather(@wind).is_open { pacing.cabins_for(@requested) } else { 0 }
+  if not weather(@wind).is_open { return 0 }
+  min(pacing.cabins_for(@requested), @cabins.count(cabin => not cabin.is_faulty))
+}
+
+pub fn Lift.motion(self) -> Motion {
+  has_held_cabin = @cabins.any(cabin => cabin.place is :held)
+  if @is_stopped {
+    return if has_held_cabin { :grip_fault } else { :stopped }
+  }
+
+  if has_held_cabin { return :recovering }
+  if weather(@wind) is :storm { :wind_hold } else { :running }
 }
 
 // Meters a second.
-pub fn Lift.speed(self) -> Int { weather(@wind).speed }
+pub fn Lift.speed(self) -> Int {
+  if @motion() is :running { weather(@wind).speed } else { 0 }
+}
 
 pub fn Lift.waiting(self, station: Station) -> Int { @queues[Int(station)] }
 
@@ -43,10 +58,15 @@ pub fn Lift.aboard(self) -> Int { @cabins.sum(cabin => cabin.riders) }
 pub fn Lift.is_empty(self) -> Bool { @cabins.all(cabin => cabin.riders == 0) }
 
 // How long it will take until everyone who is now on board has stepped off. It's exact, since a
-// cabin's launch is booked before anyone boards it.
+// cabin's launch is booked before anyone boards it. It supposes that a stopped lift is started now,
+// and that no other grip fails.
 pub fn Lift.seconds_to_clear(self) -> Int {
-  last_mark = @cabins.filter_map(cabin => cabin.ride_ends_at()).max() else return 0
-  (last_mark - @rope).ceil_div(weather(@wind).forecast_speed())
+  held_riders = @cabins.filter(cabin => cabin.place is :held).map(cabin => cabin.riders).max()
+  last_mark = @cabins.filter_map(cabin => cabin.ride_ends_at()).max() else return held_riders else 0
+
+  // A recovery takes a second for each rider, and one more for the garage.
+  recovery = if held_riders is some(riders) { riders + 1 } else { 0 }
+  recovery + (last_mark - @rope).ceil_div(weather(@wind).forecast_speed())
 }
 
 pub fn Lift.add_riders(edit self, station: Station, count: Crowd) {
@@ -58,13 +78,44 @@ pub fn Lift.request_capacity(edit self, capacity: Capacity) { @requested = capac
 
 pub fn Lift.set_wind(edit self, wind: Wind) { @wind = wind }
 
+pub fn Lift.set_grip(edit self, index: CabinIndex, grip: Grip) { @cabins[index].grip = grip }
+
+pub fn Lift.repair(edit self, index: CabinIndex) {
+  if @cabins[index].place is not :garaged { fail Refusal.not_in_garage }
+  @cabins[index].grip = 100
+  @cabins[index].is_faulty = false
+}
+
+pub fn Lift.stop(edit self) { @is_stopped = true }
+
+pub fn Lift.start(edit self) { @is_stopped = false }
+
 pub fn Lift.advance(edit self, seconds: Int) {
   for _ in 0..seconds { @run_one_second() }
 }
 
 fn Lift.run_one_second(edit self) {
   @seconds += 1
-  for _ in 0..@speed() { @move_one_meter() }
+  match @motion() {
+    :running => for _ in 0..@speed() {
+      if not @is_stopped { @move_one_meter() }
+    }
+    :recovering => for index in 0..fleet_size { @recover(index) }
+    :stopped | :grip_fault | :wind_hold => {}
+  }
+}
+
+// One second's work on a held cabin: a rider steps off and queues again, or if none is left, the
+// cabin is pushed into the garage.
+fn Lift.recover(edit self, index: CabinIndex) {
+  if @cabins[index].place is not :held { return }
+  if @cabins[index].riders == 0 {
+    @cabins[index].place = :garaged
+  } else {
+    @cabins[index].riders -= 1
+    @alighted += 1
+    @queues[Int(@cabins[index].station)] += 1
+  }
 }
 
 fn Lift.move_one_meter(edit self) {
@@ -76,11 +127,11 @@ fn Lift.move_one_meter(edit self) {
 // Hands the cabin on to its next place, if it has reached the end of this one.
 fn Lift.move_cabin(edit self, index: CabinIndex) {
   match @cabins[index].place {
-    :garaged => {}
+    :garaged | :held => {}
     :arriving(switch_at) => if @rope == switch_at { @pass_switch(index) }
     :departing(_, launch_at) => {
       if @rope == launch_at - boarding_lead and @is_boarding() { @board(index) }
-      if @rope == launch_at { @launch(index) }
+      if @rope == launch_at { @test_and_launch(index) }
     }
     :on_rope(launched_at) => if @rope == launched_at + line_length { @unclamp(index) }
   }
@@ -94,7 +145,16 @@ fn Lift.board(edit self, index: CabinIndex) {
   @boarded += count
 }
 
-fn Lift.launch(edit self, index: CabinIndex) { @cabins[index].place = :on_rope(@rope) }
+fn Lift.test_and_launch(edit self, index: CabinIndex) {
+  edit cabin = @cabins[index]
+  if cabin.grip >= min_grip {
+    cabin.place = :on_rope(@rope)
+  } else {
+    cabin.place = :held
+    cabin.is_faulty = true
+    @is_stopped = true
+  }
+}
 
 fn Lift.unclamp(edit self, index: CabinIndex) {
   edit cabin = @cabins[index]
@@ -119,8 +179,7 @@ fn Lift.should_take_out(self, station: Station) -> Bool {
 fn Lift.feed_from_garage(edit self, station: Station) {
   if @in_service() >= @wanted() or not @is_switch_clear(station) { return }
   if not @pace(station).has_room(@next_arrival(station)) { return }
-  index =
-    @cabins.find_where(cabin => cabin.station == station and cabin.place is :garaged) else return
+  index = @cabins.find_where(cabin => cabin.is_spare_at(station)) else return
   @book_launch(index)
 }
 
@@ -141,7 +200,7 @@ fn Lift.is_switch_clear(self, station: Station) -> Bool {
     cabin => cabin.station != station or match cabin.place {
       :arriving(switch_at) => switch_at - @rope >= switch_clearance
       :departing(entered_at, _) => @rope - entered_at >= switch_clearance
-      :garaged | :on_rope(_) => true
+      :garaged | :held | :on_rope(_) => true
     }
   )
 }

@@ -124,3 +124,76 @@ test "a storm holds riders where they are, and they're brought off once it eases
   lift.advance(3600)
   lift.expect_even_line(60)
 }
+
+test "a grip passes at 80 percent, and below that the rope stops at the very meter of the test" {
+  (grip, motion, rope) = each((80, Motion.running, 500), (79, Motion.grip_fault, 151))
+  var lift = Lift.new()
+  lift.set_grip(0, grip)
+  lift.request_capacity(48)
+  lift.advance(100)
+  expect lift.motion() == motion and lift.rope == rope
+}
+
+test "a grip that weakens on the way up is garaged at the top, and a spare takes its place" {
+  var lift = running_with(30)
+  while not (lift.cabins[0].place is :on_rope(_) and lift.cabins[0].station is :valley) {
+    lift.advance(1)
+  }
+
+  lift.set_grip(0, 10)
+  lift.advance(600)
+  expect lift.cabins[0] == Cabin { station: :mountain, place: :held, grip: 10, is_faulty: true }
+
+  // It has failed, so a better reading isn't enough to put it back in service.
+  lift.set_grip(0, 100)
+  lift.start()
+  lift.advance(3600)
+  expect lift.cabins[0] == Cabin { station: :mountain, is_faulty: true }
+  lift.expect_even_line(30)
+}
+
+test "when the spares run out, the sound cabins share the loop until the others are repaired" {
+  var lift = running_with(60)
+  for index in 0..14 { lift.set_grip(index, 0) }
+  for _ in 0..14 {
+    lift.advance(600)
+    lift.start()
+  }
+
+  lift.advance(3600)
+  lift.expect_even_line(50)
+  for index in 0..14 { lift.repair(index) }
+  lift.advance(3600)
+  lift.expect_even_line(60)
+}
+
+test "grips that fail in both stations at once are both recovered, in the time forecast" {
+  var lift = running_with(60)
+  lift.add_riders(:valley, 1000)
+  lift.add_riders(:mountain, 1000)
+  lift.advance(60)
+  launches = Station.all.map(station => lift.next_to_launch(station))
+  for index in launches { lift.set_grip(index, 0) }
+  lift.advance(20)
+  expect lift.cabins.count(cabin => cabin.place is :held and cabin.riders == 8) == 2
+
+  lift.request_capacity(0)
+  forecast = lift.seconds_to_clear()
+  lift.start()
+  lift.advance(forecast - 1)
+  expect not lift.is_empty()
+  lift.advance(1)
+  expect lift.is_empty()
+}
+
+fn Lift.next_to_launch(self, station: Station) -> Int {
+  index = @cabins.find_min_by(cabin => {
+    if cabin.station == station and cabin.place is :departing(_, mark) {
+      mark
+    } else {
+      Int.max_value()
+    }
+  })
+
+  index else panic("there are cabins")
+}

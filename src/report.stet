@@ -8,7 +8,8 @@ pub fn poll(lift: Lift) -> Text {
   var reply = "{status(lift)}\n"
   for index, cabin in lift.cabins {
     reply.add("cabin id={index + 1} place={place_name(cabin)}")
-    reply.add(" at={meters(position_cm(cabin, lift.rope))} riders={cabin.riders}\n")
+    reply.add(" at={meters(position_cm(cabin, lift.rope))}")
+    reply.add(" riders={cabin.riders} faulty={yes_or_no(cabin.is_faulty)}\n")
   }
 
   reply + "end"
@@ -17,6 +18,7 @@ pub fn poll(lift: Lift) -> Text {
 pub fn status(lift: Lift) -> Text {
   fields = [
     "time={lift.seconds}",
+    "state={lift.motion().name}",
     "speed={lift.speed()}",
     "wind={lift.wind}",
     "requested={lift.requested}",
@@ -41,6 +43,7 @@ fn place_name(cabin: Cabin) -> Text {
     :garaged => "{cabin.station.name}_garage"
     :arriving(_) => "{cabin.station.name}_arrival"
     :departing(_, _) => "{cabin.station.name}_departure"
+    :held => "{cabin.station.name}_grip_test"
     :on_rope(_) => if cabin.station is :valley { "uphill" } else { "downhill" }
   }
 }
@@ -48,7 +51,7 @@ fn place_name(cabin: Cabin) -> Text {
 // How far the cabin is from the start of its place.
 fn position_cm(cabin: Cabin, rope: Int) -> Int {
   match cabin.place {
-    :garaged => 0
+    :garaged | :held => 0
     :arriving(switch_at) => {
       (arrival_travel - (switch_at - rope)) * arrival_platform_cm / arrival_travel
     }

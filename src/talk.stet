@@ -42,6 +42,10 @@ fn run(request: Command) -> Text {
     :riders(station, count) => {
       shared_state.change(Shared, (lift, _) => lift.add_riders(station, count))
     }
+    :grip(index, grip) => shared_state.change(Shared, (lift, _) => lift.set_grip(index, grip))
+    :repair(index) => shared_state.change(Shared, (lift, _) => lift.repair(index))
+    :stop => shared_state.change(Shared, (lift, _) => lift.stop())
+    :start => shared_state.change(Shared, (lift, _) => lift.start())
   }
 
   "ok"
