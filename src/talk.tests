@@ -1,0 +1,170 @@
+// Sends random commands, and checks NOTES.md's rules from the replies alone. The numbers here come
+// from README.md and not from the code.
+import random
+import ./state
+
+with Shared = state.new()
+
+fn ask(line: Str) -> Text { run(command.parse(line)) }
+
+fn field(line: Str, name: Str) -> Text {
+  line.cut_text(" {name}=").1?.cut(' ').0 else panic("no {name} in {line}")
+}
+
+fn number(line: Str, name: Str) -> Int {
+  field(line, name).replace(".", "").to_int() else panic("{name} isn't a number")
+}
+
+data SeenCabin { place: Text, cm: Int, riders: Int, is_faulty: Bool }
+data Poll { status: Text, cabins: List<SeenCabin> }
+
+fn poll() -> Poll {
+  reply = ask("poll")
+  lines = reply.lines()
+  expect lines.size == 66
+  cabins = lines[1..65].map(line => SeenCabin {
+    place: field(line, "place"),
+    cm: number(line, "at"),
+    riders: number(line, "riders"),
+    is_faulty: field(line, "faulty") == "yes",
+  })
+
+  Poll { status: lines[0], cabins }
+}
+
+fn SeenCabin.is_on_rope(self) -> Bool { @place.ends_with("hill") }
+
+fn spacings(take positions: List<Int>) -> List<Int> {
+  positions.sort()
+  List.filled_by(max(positions.size - 1, 0), i => positions[i + 1] - positions[i])
+}
+
+fn Poll.positions(self, place: Str) -> List<Int> {
+  @cabins.filter_map(cabin => if cabin.place == place { cabin.cm } else { none })
+}
+
+fn Poll.line_gaps(self) -> List<Int> {
+  spacings(@positions("uphill")) + spacings(@positions("downhill"))
+}
+
+fn Poll.expect_safe(self) {
+  expect @line_gaps().all(cm => cm >= 4000)
+  for station in ["valley", "mountain"] {
+    // Cabins are 2 m long, and the 25 m departure platform follows the 10 m arrival platform.
+    arriving = @positions("{station}_arrival")
+    departing = @positions("{station}_departure")
+    expect arriving.all(cm => 0 <= cm < 1000) and departing.all(cm => 0 <= cm < 2500)
+    expect spacings(arriving + departing.map(cm => cm + 1000)).all(cm => cm >= 200)
+  }
+
+  for cabin in @cabins {
+    if cabin.place.ends_with("garage") { expect cabin.riders == 0 }
+    if cabin.place.ends_with("grip_test") { expect number(@status, "speed") == 0 }
+    if cabin.is_on_rope() { expect not cabin.is_faulty and 0 <= cabin.cm < 120_000 }
+  }
+
+  aboard = number(@status, "boarded") - number(@status, "alighted")
+  expect @cabins.sum(cabin => cabin.riders) == aboard and number(@status, "aboard") == aboard
+  expect (field(@status, "empty") == "yes") == (aboard == 0)
+  expect (number(@status, "clear_in") == 0) == (aboard == 0)
+}
+
+// What the test has told the lift.
+data Day { rng: random.Rng, weak: Set<Int> = Set() }
+
+fn Day.send_something(edit self) {
+  id = 1 + @rng.below(64)
+  match @rng.below(12) {
+    0..=1 => _ = ask("capacity {@rng.below(2881)}")
+    2 => _ = ask("capacity 2880")
+    3..=4 => {
+      count = @rng.below(100)
+      _ = ask("riders {if @rng.below(2) == 0 { "valley" } else { "mountain" }} {count}")
+    }
+    5 => _ = ask("wind {@rng.below(100)}")
+    6 => _ = ask("wind 0")
+    7 => {
+      _ = ask("grip {id} {@rng.below(80)}")
+      @weak.add(id)
+    }
+    8 => {
+      _ = ask("repair {id}") catch :not_in_garage { return }
+      @weak.swap_remove(id)
+    }
+    9 => if @rng.below(4) == 0 { _ = ask("stop") }
+    else => _ = ask("start")
+  }
+}
+
+// Checks the rules on one second, and returns the poll that follows it.
+fn Day.watch_one_second(self, before: Poll) -> Poll {
+  _ = ask("advance 1")
+  after = poll()
+  after.expect_safe()
+  for index, now in after.cabins {
+    was = before.cabins[index]
+    if now.is_on_rope() and not was.is_on_rope() { expect not @weak.has(index + 1) }
+    if now.is_faulty and not was.is_faulty {
+      expect @weak.has(index + 1) and field(after.status, "state") == "grip_fault"
+    }
+
+    if now.is_on_rope() and was.is_on_rope() { expect now.riders == was.riders }
+    if number(before.status, "speed") == 0 and not was.place.ends_with("grip_test") {
+      expect now == was
+    }
+  }
+
+  after
+}
+
+// Sends commands for a while, and then cures every grip that hasn't failed yet.
+fn run_a_day(seed: u64, commands: Int) -> Day {
+  var day = Day { rng: random.new(seed) }
+  _ = ask("capacity {day.rng.below(2881)}")
+  for _ in 0..commands {
+    day.send_something()
+    _ = ask("advance {day.rng.below(120)}")
+  }
+
+  for id in day.weak { _ = ask("grip {id} 100") }
+  day.weak.clear()
+  day
+}
+
+test "every second of a random day is safe" {
+  var day = run_a_day(u64(each(0..12)), 20)
+  for _ in 0..40 {
+    day.send_something()
+    var latest = poll()
+    for _ in 0..day.rng.below(40) { latest = day.watch_one_second(latest) }
+  }
+}
+
+test "after any day, the lift is empty at the very second forecast" (seed: u64, commands: u8) {
+  _ = run_a_day(seed, commands / 4)
+  _ = ask("capacity 0")
+  status = ask("status")
+  forecast = number(status, "clear_in")
+  _ = ask("start")
+  if number(status, "wind") >= 90 { _ = ask("wind 89") }
+  if forecast > 0 {
+    _ = ask("advance {forecast - 1}")
+    expect field(ask("status"), "empty") == "no"
+    _ = ask("advance 1")
+  }
+
+  expect field(ask("status"), "empty") == "yes"
+}
+
+test "after any day, two calm hours give even gaps at the capacity" (seed: u64, commands: u8) {
+  _ = run_a_day(seed, commands / 4)
+  for line in ["wind 0", "start", "advance 3600", "advance 3600"] { _ = ask(line) }
+  settled = poll()
+  cabins = min(
+    number(settled.status, "requested").ceil_div(48),
+    settled.cabins.count(cabin => not cabin.is_faulty),
+  )
+
+  expect settled.cabins.count(cabin => not cabin.place.ends_with("garage")) == cabins
+  expect settled.line_gaps().all(cm => cm == 3000 / cabins * 100)
+}
