@@ -1,6 +1,8 @@
 // The whole lift and its rules. Nothing here reads a clock or a socket.
 import ./cabin { Cabin, CabinIndex, Grip, Station, fleet_size, min_grip }
-import ./layout { arrival_travel, boarding_lead, line_length, loop_length, seats, switch_clearance }
+import ./layout {
+  arrival_travel, boarding_lead, line_length, loop_length, min_spacing, seats, switch_clearance,
+}
 import ./pacing { Capacity, Pace }
 import ./wind { Wind, weather }
 
@@ -22,6 +24,61 @@ pub type Lift {
   queues: [Size; 2] = [0; 2],
   // Each station's latest booking. At first it's too long ago to hold up any cabin.
   last_launches: [Int; 2] = [-loop_length; 2],
+}
+  // Nobody is ever in the garage.
+  claim every cabin in @cabins {
+    if cabin.place is :garaged { cabin.riders == 0 }
+  }
+
+  // Everyone who has boarded and not stepped off is in a cabin.
+  claim @cabins.sum(cabin => cabin.riders) == @boarded - @alighted
+
+  // Cabins on the same line, or booked for it, are at least the minimum spacing apart.
+  claim every i in 0..fleet_size {
+    every j in 0..fleet_size {
+      if i != j { are_spaced(@cabins[i], @cabins[j]) }
+    }
+  }
+
+  // No launch comes after its station's latest booking, so the next need only keep clear of that.
+  claim every cabin in @cabins {
+    if launch_mark(cabin) is some(mark) { mark <= @last_launches[Int(cabin.station)] }
+  }
+
+  // A cabin that has failed a test stays out of service until it's repaired.
+  claim every cabin in @cabins {
+    if cabin.is_faulty { cabin.place is :held | :garaged }
+  }
+
+  // No cabin with a weak grip is launched. One that's on the rope is still on the same ride.
+  claim every method {
+    every i in 0..fleet_size {
+      if old @cabins[i].grip < min_grip and @cabins[i].place is :on_rope(_) {
+        @cabins[i].place == old @cabins[i].place and @cabins[i].station == old @cabins[i].station
+      }
+    }
+  }
+
+  // A cabin that fails its test stops the lift.
+  claim every method {
+    every i in 0..fleet_size {
+      if @cabins[i].place is :held and old @cabins[i].place is not :held { @is_stopped }
+    }
+  }
+
+spec fn launch_mark(cabin: Cabin) -> Int? {
+  match cabin.place {
+    :departing(_, mark) | :on_rope(mark) => mark
+    :garaged | :arriving(_) | :held => none
+  }
+}
+
+spec fn are_spaced(a: Cabin, b: Cabin) -> Bool {
+  if a.station == b.station and launch_mark(a) is some(x) and launch_mark(b) is some(y) {
+    x - y >= min_spacing or y - x >= min_spacing
+  } else {
+    true
+  }
 }
 
 pub fn Lift.new() -> Lift { Lift {} }
@@ -55,7 +112,11 @@ pub fn Lift.is_boarding(self) -> Bool { @wanted() > 0 }
 
 pub fn Lift.aboard(self) -> Int { @cabins.sum(cabin => cabin.riders) }
 
-pub fn Lift.is_empty(self) -> Bool { @cabins.all(cabin => cabin.riders == 0) }
+pub fn Lift.is_empty(self) -> Bool {
+  claim result == (@alighted == @boarded)
+
+  @cabins.all(cabin => cabin.riders == 0)
+}
 
 // How long it will take until everyone who is now on board has stepped off. It's exact, since a
 // cabin's launch is booked before anyone boards it. It supposes that a stopped lift is started now,
@@ -91,10 +152,29 @@ pub fn Lift.stop(edit self) { @is_stopped = true }
 pub fn Lift.start(edit self) { @is_stopped = false }
 
 pub fn Lift.advance(edit self, seconds: Int) {
-  for _ in 0..seconds { @run_one_second() }
+  // Nothing moves on a stopped lift, and time alone doesn't start it.
+  claim if old @is_stopped {
+    @is_stopped and @rope == old @rope and @cabins == old @cabins
+  }
+
+  for _ in 0..seconds {
+    invariant if old @is_stopped {
+      @is_stopped and @rope == old @rope and @cabins == old @cabins
+    }
+
+    invariant every i in 0..fleet_size { @cabins[i].grip == old @cabins[i].grip }
+
+    @run_one_second()
+  }
 }
 
 fn Lift.run_one_second(edit self) {
+  claim if old @is_stopped {
+    @is_stopped and @rope == old @rope and @cabins == old @cabins
+  }
+
+  claim every i in 0..fleet_size { @cabins[i].grip == old @cabins[i].grip }
+
   @seconds += 1
   match @motion() {
     :running => for _ in 0..@speed() {
@@ -119,6 +199,9 @@ fn Lift.recover(edit self, index: CabinIndex) {
 }
 
 fn Lift.move_one_meter(edit self) {
+  // The rope never moves while a cabin stands at a grip test that it failed.
+  proved require not @is_stopped and every cabin in @cabins { cabin.place is not :held }
+
   @rope += 1
   for index in 0..fleet_size { @move_cabin(index) }
   for station in Station.all { @feed_from_garage(station) }
@@ -126,6 +209,15 @@ fn Lift.move_one_meter(edit self) {
 
 // Hands the cabin on to its next place, if it has reached the end of this one.
 fn Lift.move_cabin(edit self, index: CabinIndex) {
+  // A cabin that reaches its launch is let go if its grip is sound, and otherwise held and marked.
+  claim if old @cabins[index].place is :departing(_, mark) and mark == @rope {
+    if old @cabins[index].grip >= min_grip {
+      @cabins[index].place == :on_rope(@rope)
+    } else {
+      @cabins[index].place is :held and @cabins[index].is_faulty and @is_stopped
+    }
+  }
+
   match @cabins[index].place {
     :garaged | :held => {}
     :arriving(switch_at) => if @rope == switch_at { @pass_switch(index) }
@@ -138,6 +230,8 @@ fn Lift.move_cabin(edit self, index: CabinIndex) {
 }
 
 fn Lift.board(edit self, index: CabinIndex) {
+  proved require @cabins[index].place is :departing(_, _)
+
   station = @cabins[index].station
   count = min(@waiting(station), seats - @cabins[index].riders)
   @queues[Int(station)] -= count
@@ -146,6 +240,8 @@ fn Lift.board(edit self, index: CabinIndex) {
 }
 
 fn Lift.test_and_launch(edit self, index: CabinIndex) {
+  proved require @cabins[index].place is :departing(_, mark) and mark == @rope
+
   edit cabin = @cabins[index]
   if cabin.grip >= min_grip {
     cabin.place = :on_rope(@rope)
@@ -157,12 +253,16 @@ fn Lift.test_and_launch(edit self, index: CabinIndex) {
 }
 
 fn Lift.unclamp(edit self, index: CabinIndex) {
+  proved require @cabins[index].place is :on_rope(_)
+
   edit cabin = @cabins[index]
   cabin.station = cabin.station.opposite()
   cabin.place = :arriving(@rope + arrival_travel)
 }
 
 fn Lift.pass_switch(edit self, index: CabinIndex) {
+  proved require @cabins[index].place is :arriving(_)
+
   @alighted += @cabins[index].riders
   @cabins[index].riders = 0
   if @should_take_out(@cabins[index].station) {
@@ -185,6 +285,8 @@ fn Lift.feed_from_garage(edit self, station: Station) {
 
 // Moves a cabin from the switch to the departure platform.
 fn Lift.book_launch(edit self, index: CabinIndex) {
+  proved require @cabins[index].place is :arriving(_) | :garaged and not @cabins[index].is_faulty
+
   station = @cabins[index].station
   launch_at = @pace(station).next_launch()
   @last_launches[Int(station)] = launch_at
