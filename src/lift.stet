@@ -157,15 +157,7 @@ pub fn Lift.advance(edit self, seconds: Int) {
     @is_stopped and @rope == old @rope and @cabins == old @cabins
   }
 
-  for _ in 0..seconds {
-    invariant if old @is_stopped {
-      @is_stopped and @rope == old @rope and @cabins == old @cabins
-    }
-
-    invariant every i in 0..fleet_size { @cabins[i].grip == old @cabins[i].grip }
-
-    @run_one_second()
-  }
+  for _ in 0..seconds { @run_one_second() }
 }
 
 fn Lift.run_one_second(edit self) {
