@@ -2,7 +2,66 @@
 import exec
 import net
 import settings
+import streams
+import tasks
 import unix
+
+type Client { socket: net.Conn, lines: streams.LineReader }
+
+fn Client.new(port: net.Port) -> Client {
+  Client { socket: net.connect("127.0.0.1", port), lines: streams.LineReader.new(1024) }
+}
+
+fn Client.read_line(edit self) -> Text {
+  if not @socket.next_line(edit @lines) { panic("the server closed the connection") }
+  @lines.line().utf8_lossy()
+}
+
+fn Client.ask(edit self, line: Str) -> Text {
+  @socket.add("{line}\n".bytes)
+  @read_line()
+}
+
+fn Client.order(edit self, line: Str) {
+  if @ask(line) != "ok" { panic("{line} was refused") }
+}
+
+fn Client.expect_status(edit self, part: Str) {
+  status = @ask("status")
+  if not status.contains(part) { panic("expected {part} in {status}") }
+}
+
+fn check_the_clock(port: net.Port) {
+  var client = Client(port)
+  before = client.ask("status")
+  _ = tasks.sleep(2.5s)
+  if client.ask("status") == before { panic("time stands still") }
+}
+
+// Two full queues take the lift about 348 hours at its greatest capacity.
+fn carry_the_longest_queues(port: net.Port) {
+  var client = Client(port)
+  for line in ["capacity 2880", "riders valley 1000000", "riders mountain 1000000"] {
+    client.order(line)
+  }
+
+  for _ in 0..349 { client.order("advance 3600") }
+  client.expect_status(" boarded=2000000 alighted=2000000 aboard=0 empty=yes clear_in=0")
+}
+
+fn poll_from_many_clients(port: net.Port) {
+  var clients = List<Client>()
+  for _ in 0..200 { clients.push(Client(port)) }
+  for client in clients { client.socket.add("poll\n".bytes) }
+  for edit client in clients {
+    if not client.read_line().contains(" cabins=60 ") { panic("a poll has the wrong status") }
+    for id in 1..=64 {
+      if not client.read_line().starts_with("cabin id={id} ") { panic("a poll lacks cabin {id}") }
+    }
+
+    if client.read_line() != "end" { panic("a poll doesn't end") }
+  }
+}
 
 fn main() {
   program = Env.get("PROGRAM") else panic("PROGRAM isn't set")
@@ -12,9 +71,9 @@ fn main() {
     else panic("the server didn't start")
   if Exec.stream(server, :output)?.next() is none { panic("the server didn't start") }
 
-  client = net.connect("127.0.0.1", port)
-  client.add("poll\n".bytes)
-  if not (client.next() else []).starts_with("lift time=") { panic("wrong reply to a poll") }
+  check_the_clock(port)
+  carry_the_longest_queues(port)
+  poll_from_many_clients(port)
 
   // On Windows, :term is a kill.
   stopped = exec.stop(server, :term, 10s)
