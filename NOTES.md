@@ -13,5 +13,16 @@
 2. No cabin is launched closer to the one ahead than the minimum spacing.
 3. Nobody is ever put in the garage with a cabin.
 4. The lift says it's empty only when everyone who boarded has left.
-5. If nothing changes, everyone on board is off in the time that a poll gave.
+5. If nothing changes and no other grip fails, everyone on board is off in the time that a poll gave.
 6. The lift reaches the capacity that was asked for, with even gaps, and never stops the rope to do it.
+
+## Other rules
+- A new lift is running but closed: it has been asked for a capacity of 0.
+- The number of cabins is the fewest that carry the capacity at full speed. None are added to make up for a rope that the wind has slowed.
+- If too few cabins are sound, the request is still accepted, and those that are share the loop evenly.
+- Cabins are put away at whichever station they're in, and fed from either garage, lowest number first.
+- When the wind drops, the lift speeds up and reopens by itself, at once. That doesn't undo a `stop` or a failed grip.
+- A grip that weakens on the rope holds until the next station.
+- Only `repair` clears a faulty mark. Raising the force with `grip` doesn't.
+- Riders who step off a held cabin count as having left, and as boarding again later. They rejoin the queue even if it's full.
+- A held cabin is emptied and garaged in any wind, but `stop` pauses that.
