@@ -84,7 +84,7 @@ Only tested:
 - Reading commands and writing replies. Random days check the rules above again from the replies alone.
 - That cabins keep moving, riders get off at the far station, and cabins don't touch on the platforms.
 - That `clear_in` is right to the second, and the rules on wind.
-- That the lift carries the capacity asked for, and that its gaps become even. From the garage that takes one 10-minute lap. After a change of capacity, it takes up to an hour, and the tests allow two after a run of faults and changes.
+- That the lift carries the capacity asked for, and that its gaps become even. Gaps are measured from launch to launch, at full speed. From the garage that takes one 10-minute lap. A change of capacity after that takes up to an hour, or 75 minutes if it's to two cabins. After a run of faults and changes, it takes up to two hours.
 - The real-time clock, clients that act at once, and the longest queues on the built server.
 
 Overflow in the odometer and the counters is checked at run time.

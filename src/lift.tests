@@ -1,20 +1,4 @@
-// The distances between neighbors on each line, measured from the cabins' own places.
-fn Lift.gaps(self) -> List<Int> {
-  Station.all.flat_map(station => {
-    marks = @cabins
-      .filter_map(cabin => {
-        if cabin.station == station and cabin.place is :on_rope(mark) { mark } else { none }
-      })
-      .sorted()
-
-    List.filled_by(max(marks.size - 1, 0), i => marks[i + 1] - marks[i])
-  })
-}
-
-fn Lift.expect_even_line(self, cabins: Int) {
-  expect @in_service() == cabins
-  expect @gaps().all(gap => gap == 3000 / cabins)
-}
+import ./launches { expect_to_settle }
 
 fn running_with(cabins: Int) -> Lift {
   var lift = Lift.new()
@@ -25,7 +9,9 @@ fn running_with(cabins: Int) -> Lift {
 
 test "the garage fills the line evenly within one lap" {
   cabins = each(0..=60)
-  running_with(cabins).expect_even_line(cabins)
+  var lift = Lift.new()
+  lift.request_capacity(cabins * 48)
+  expect_to_settle(edit lift, cabins, within: 600)
 }
 
 test "closing puts every cabin away within half a lap" {
@@ -37,27 +23,36 @@ test "closing puts every cabin away within half a lap" {
 
 type CabinCount = Int where 0 <= it <= 60
 
-// Within an hour there are `to` cabins, and they run a whole lap with even gaps.
-fn expect_to_settle(from: CabinCount, to: CabinCount) {
+// README.md's limit is 75 minutes, and an hour unless the change is to two cabins.
+fn expect_change_to_settle(from: CabinCount, to: CabinCount) {
   var lift = running_with(from)
   lift.request_capacity(to * 48)
-  lift.advance(3600)
-  for _ in 0..10 {
-    lift.expect_even_line(to)
-    lift.advance(60)
-  }
-
-  expect lift.rope == 5 * lift.seconds
+  expect_to_settle(edit lift, to, within: if to == 2 { 4500 } else { 3600 })
 }
 
 test "a change of capacity settles while the rope keeps moving" (from: CabinCount, to: CabinCount) {
-  expect_to_settle(from, to)
+  expect_change_to_settle(from, to)
 }
 
 test "a change of one cabin isn't absorbed by the stations' slack" {
   cabins = each(0..60)
-  expect_to_settle(cabins, cabins + 1)
-  expect_to_settle(cabins + 1, cabins)
+  expect_change_to_settle(cabins, cabins + 1)
+  expect_change_to_settle(cabins + 1, cabins)
+}
+
+test "the last two cabins of a larger fleet end up half a lap apart" {
+  expect_change_to_settle(each(3..=60), 2)
+}
+
+// This is the slowest case that a search found. The cabins leave the garage 50 m apart, and each
+// half lap can only close the hole behind them by 100 m.
+test "cabins that all left the garage in one bunch spread out within two hours" {
+  cabins = each(2..=16)
+  var lift = Lift.new()
+  lift.request_capacity(2880)
+  while lift.in_service() < cabins { lift.advance(1) }
+  lift.request_capacity(cabins * 48)
+  expect_to_settle(edit lift, cabins, within: 7200)
 }
 
 test "with queues at both ends, the lift carries the capacity that was asked for" {
@@ -121,8 +116,7 @@ test "a storm holds riders where they are, and they're brought off once it eases
   lift.advance(100)
   expect lift.in_service() == 0
   lift.set_wind(0)
-  lift.advance(3600)
-  lift.expect_even_line(60)
+  expect_to_settle(edit lift, 60, within: 3600)
 }
 
 test "a grip passes at 80 percent, and below that the rope stops at the very meter of the test" {
@@ -147,9 +141,9 @@ test "a grip that weakens on the way up is garaged at the top, and a spare takes
   // It has failed, so a better reading isn't enough to put it back in service.
   lift.set_grip(0, 100)
   lift.start()
-  lift.advance(3600)
+  lift.advance(100)
+  expect_to_settle(edit lift, 30, within: 3500)
   expect lift.cabins[0] == Cabin { station: :mountain, is_faulty: true }
-  lift.expect_even_line(30)
 }
 
 test "when the spares run out, the sound cabins share the loop until the others are repaired" {
@@ -160,11 +154,10 @@ test "when the spares run out, the sound cabins share the loop until the others 
     lift.start()
   }
 
-  lift.advance(3600)
-  lift.expect_even_line(50)
+  lift.advance(100)  // The rope stands still while the last one is garaged.
+  expect_to_settle(edit lift, 50, within: 3500)
   for index in 0..14 { lift.repair(index) }
-  lift.advance(3600)
-  lift.expect_even_line(60)
+  expect_to_settle(edit lift, 60, within: 3600)
 }
 
 test "grips that fail in both stations at once are both recovered, in the time forecast" {

@@ -1,6 +1,7 @@
 // Sends random commands, and checks NOTES.md's rules from the replies alone. The numbers here come
 // from README.md and not from the code.
 import random
+import ./launches { LaunchLog }
 import ./state
 
 with Shared = state.new()
@@ -156,15 +157,30 @@ test "after any day, the lift is empty at the very second forecast" (seed: u64, 
   expect field(ask("status"), "empty") == "yes"
 }
 
+// Two hours after the wind drops and the lift starts, it runs the cabins that the capacity needs,
+// and launches them evenly for two laps.
+fn expect_calm_to_settle() {
+  for line in ["wind 0", "start", "advance 3600", "advance 2800"] { _ = ask(line) }
+  var uphill = LaunchLog {}, downhill = LaunchLog {}, cabins = 0
+  for seconds in 6500..=8400 by 100 {
+    _ = ask("advance 100")
+    now = poll()
+    uphill.note(now.positions("uphill").map(cm => 5 * seconds - cm / 100))
+    downhill.note(now.positions("downhill").map(cm => 5 * seconds - cm / 100))
+    cabins = min(
+      number(now.status, "requested").ceil_div(48),
+      now.cabins.count(cabin => not cabin.is_faulty),
+    )
+
+    if seconds >= 7200 {
+      expect now.cabins.count(cabin => not cabin.place.ends_with("garage")) == cabins
+    }
+  }
+
+  for log in [uphill, downhill] { log.expect_even(cabins, from: 5 * 7200) }
+}
+
 test "after any day, two calm hours give even gaps at the capacity" (seed: u64, commands: u8) {
   _ = run_a_day(seed, commands / 4)
-  for line in ["wind 0", "start", "advance 3600", "advance 3600"] { _ = ask(line) }
-  settled = poll()
-  cabins = min(
-    number(settled.status, "requested").ceil_div(48),
-    settled.cabins.count(cabin => not cabin.is_faulty),
-  )
-
-  expect settled.cabins.count(cabin => not cabin.place.ends_with("garage")) == cabins
-  expect settled.line_gaps().all(cm => cm == 3000 / cabins * 100)
+  expect_calm_to_settle()
 }
