@@ -40,6 +40,18 @@ test "a change of one cabin isn't absorbed by the stations' slack" {
   expect_change_to_settle(cabins + 1, cabins)
 }
 
+// After these changes, 60 cabins run 50 m apart, and take the usual travel in both stations.
+test "a full line gives up one cabin, though 59 have the same gap in whole meters" {
+  var lift = Lift.new()
+  for (capacity, seconds) in [(2880, 326), (288, 44), (2880, 3232)] {
+    lift.request_capacity(capacity)
+    lift.advance(seconds)
+  }
+
+  lift.request_capacity(2832)
+  expect_to_settle(edit lift, 59, within: 3600)
+}
+
 test "the last two cabins of a larger fleet end up half a lap apart" {
   expect_change_to_settle(each(3..=60), 2)
 }

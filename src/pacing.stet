@@ -34,7 +34,12 @@ pub fn Pace.next_launch(self) -> Int {
 
 // Whether the cabin at the switch is one to take out, when there are too many. Taking only those
 // that are early thins the line evenly, where taking the first few would leave one long hole.
-pub fn Pace.is_early(self) -> Bool { @ideal_launch() > @now + usual_travel }
+// The even gap mustn't be rounded here. In whole meters it's 50 for both 59 cabins and 60, so none
+// of the 60 would have to be early.
+pub fn Pace.is_early(self) -> Bool {
+  usual_gap = @now + usual_travel - @last_launch
+  usual_gap * @cabins < loop_length
+}
 
 // Whether a cabin from the garage can have an even gap, and leave the next arrival a launch within
 // the conveyor's range. `next_arrival` is the mark at which that one reaches the switch.

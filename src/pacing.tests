@@ -26,6 +26,11 @@ test "only an early cabin is taken out" {
   expect pace(1101).is_early()
 }
 
+test "a cabin that keeps the gap of a larger fleet is early" {
+  cabins = each(1..60)
+  expect Pace { now: 1000, last_launch: 1200 - 3000 / (cabins + 1), cabins }.is_early()
+}
+
 test "a cabin is fed in only if it and the next arrival both fit" {
   expect pace(1150).has_room(none)
   expect not pace(1151).has_room(none)
