@@ -24,20 +24,15 @@ test "closing puts every cabin away within half a lap" {
 type CabinCount = Int where 0 <= it <= 60
 
 // README.md's limit is 75 minutes, and an hour unless the change is to two cabins.
-fn expect_change_to_settle(from: CabinCount, to: CabinCount) {
+fn expect_change_to_settle(from: CabinCount, to: CabinCount, wait: Int = 0) {
   var lift = running_with(from)
+  lift.advance(wait)
   lift.request_capacity(to * 48)
   expect_to_settle(edit lift, to, within: if to == 2 { 4500 } else { 3600 })
 }
 
-test "a change of capacity settles while the rope keeps moving" (from: CabinCount, to: CabinCount) {
-  expect_change_to_settle(from, to)
-}
-
-test "a change of one cabin isn't absorbed by the stations' slack" {
-  cabins = each(0..60)
-  expect_change_to_settle(cabins, cabins + 1)
-  expect_change_to_settle(cabins + 1, cabins)
+test "every change of capacity settles while the rope keeps moving" {
+  expect_change_to_settle(each(0..=60), each(0..=60))
 }
 
 // After these changes, 60 cabins run 50 m apart, and take the usual travel in both stations.
@@ -52,8 +47,8 @@ test "a full line gives up one cabin, though 59 have the same gap in whole meter
   expect_to_settle(edit lift, 59, within: 3600)
 }
 
-test "the last two cabins of a larger fleet end up half a lap apart" {
-  expect_change_to_settle(each(3..=60), 2)
+test "a change at any moment of a lap settles" (from: CabinCount, to: CabinCount, wait: u16) {
+  expect_change_to_settle(from, to, wait % 600)
 }
 
 // This is the slowest case that a search found. The cabins leave the garage 50 m apart, and each
