@@ -157,6 +157,53 @@ test "after any day, the lift is empty at the very second forecast" (seed: u64, 
   expect field(ask("status"), "empty") == "yes"
 }
 
+// Follows each cabin that's occupied now until it's seen empty, which it stays for 15 s or more.
+// The last of them empties at the very second forecast. `meanwhile` is called every few seconds.
+fn expect_forecast_to_hold(meanwhile: fn()) {
+  first = poll()
+  var riding = Set<Int>(), left = number(first.status, "clear_in")
+  for index, cabin in first.cabins {
+    if cabin.riders > 0 { riding.add(index) }
+  }
+
+  _ = ask("start")
+  if number(first.status, "wind") >= 90 { _ = ask("wind 89") }
+  while left > 0 {
+    expect not riding.is_empty()
+    meanwhile()
+    seconds = (left - 1).clamp(1, 10)
+    _ = ask("advance {seconds}")
+    left -= seconds
+    now = poll()
+    riding.retain(index => now.cabins[index].riders > 0)
+  }
+
+  expect riding.is_empty()
+}
+
+fn fill_the_queues() {
+  for station in ["valley", "mountain"] { _ = ask("riders {station} 10000") }
+}
+
+test "the forecast holds while riders go on boarding" {
+  fill_the_queues()
+  for line in ["capacity {each(480, 1000, 2880)}", "wind {each(0, 60)}", "advance 1000"] {
+    _ = ask(line)
+  }
+
+  boarded = number(ask("status"), "boarded")
+  expect_forecast_to_hold(() => {})
+  expect number(ask("status"), "boarded") > boarded
+}
+
+test "after any crowded day, the forecast holds as the capacity changes" (seed: u64, commands: u8) {
+  fill_the_queues()
+  var day = run_a_day(seed, commands / 4)
+  expect_forecast_to_hold(() => {
+    if day.rng.below(10) == 0 { _ = ask("capacity {day.rng.below(2881)}") }
+  })
+}
+
 // Two hours after the wind drops and the lift starts, it runs the cabins that the capacity needs,
 // and launches them evenly for two laps.
 fn expect_calm_to_settle() {
