@@ -45,9 +45,19 @@ pub type Lift {
     if launch_mark(cabin) is some(mark) { mark <= @last_launches[Int(cabin.station)] }
   }
 
-  // A cabin that has failed a test stays out of service until it's repaired.
+  // A marked cabin is out of service, and a held one is marked.
   claim every cabin in @cabins {
-    if cabin.is_faulty { cabin.place is :held | :garaged }
+    if cabin.is_faulty { cabin.place is :held | :garaged } else { cabin.place is not :held }
+  }
+
+  // Only a repair clears the mark. Until then, the cabin stays in the station where it failed.
+  claim every method except [repair] {
+    every i in 0..fleet_size { stays_out_of_service(old @cabins[i], @cabins[i]) }
+  }
+
+  // A grip's force only changes when it's set or repaired.
+  claim every method except [set_grip, repair] {
+    every i in 0..fleet_size { @cabins[i].grip == old @cabins[i].grip }
   }
 
   // No cabin with a weak grip is launched. One that's on the rope is still on the same ride.
@@ -59,12 +69,41 @@ pub type Lift {
     }
   }
 
-  // A cabin that fails its test stops the lift.
+  // Only a weak grip fails its test, and that stops the lift.
+  claim every method {
+    every i in 0..fleet_size {
+      if @cabins[i].is_faulty and not old @cabins[i].is_faulty {
+        @cabins[i].grip < min_grip and @cabins[i].place is :held and @is_stopped
+      }
+    }
+  }
+
+  // The lift stops whenever a cabin comes to be held.
   claim every method {
     every i in 0..fleet_size {
       if @cabins[i].place is :held and old @cabins[i].place is not :held { @is_stopped }
     }
   }
+
+  // Only `start` undoes a stop.
+  claim every method except [start] {
+    if old @is_stopped { @is_stopped }
+  }
+
+  // Apart from `stop`, only a failed grip stops the lift.
+  claim every method except [stop] {
+    if @is_stopped and not old @is_stopped {
+      any i in 0..fleet_size { @cabins[i].is_faulty and not old @cabins[i].is_faulty }
+    }
+  }
+
+spec fn stays_out_of_service(was: Cabin, now: Cabin) -> Bool {
+  if was.is_faulty {
+    now.is_faulty
+      and now.station == was.station
+      and (now.place == was.place or now.place is :garaged)
+  }
+}
 
 spec fn launch_mark(cabin: Cabin) -> Int? {
   match cabin.place {
@@ -142,6 +181,16 @@ pub fn Lift.set_wind(edit self, wind: Wind) { @wind = wind }
 pub fn Lift.set_grip(edit self, index: CabinIndex, grip: Grip) { @cabins[index].grip = grip }
 
 pub fn Lift.repair(edit self, index: CabinIndex) {
+  // Any garaged cabin can be repaired, and no other cabin is touched.
+  claim fails == (old @cabins[index].place is not :garaged)
+  claim every i in 0..fleet_size {
+    if succeeds and i == index {
+      @cabins[i] == Cabin { ..old @cabins[i], grip: 100, is_faulty: false }
+    } else {
+      @cabins[i] == old @cabins[i]
+    }
+  }
+
   if @cabins[index].place is not :garaged { fail Refusal.not_in_garage }
   @cabins[index].grip = 100
   @cabins[index].is_faulty = false
@@ -164,8 +213,6 @@ fn Lift.run_one_second(edit self) {
   claim if old @is_stopped {
     @is_stopped and @rope == old @rope and @cabins == old @cabins
   }
-
-  claim every i in 0..fleet_size { @cabins[i].grip == old @cabins[i].grip }
 
   @seconds += 1
   match @motion() {
