@@ -45,6 +45,9 @@ pub type Lift {
     if launch_mark(cabin) is some(mark) { mark <= @last_launches[Int(cabin.station)] }
   }
 
+  // No cabin misses the end of its place, so none runs past a grip test or an arrival platform.
+  claim every cabin in @cabins { is_in_place(cabin, @rope) }
+
   // A marked cabin is out of service, and a held one is marked.
   claim every cabin in @cabins {
     if cabin.is_faulty { cabin.place is :held | :garaged } else { cabin.place is not :held }
@@ -96,6 +99,14 @@ pub type Lift {
       any i in 0..fleet_size { @cabins[i].is_faulty and not old @cabins[i].is_faulty }
     }
   }
+
+spec fn is_in_place(cabin: Cabin, rope: Int) -> Bool {
+  match cabin.place {
+    :arriving(mark) | :departing(_, mark) => rope < mark
+    :on_rope(launched_at) => rope < launched_at + line_length
+    :garaged | :held => true
+  }
+}
 
 spec fn stays_out_of_service(was: Cabin, now: Cabin) -> Bool {
   if was.is_faulty {
@@ -241,17 +252,26 @@ fn Lift.move_one_meter(edit self) {
   // The rope never moves while a cabin stands at a grip test that it failed.
   proved require not @is_stopped and every cabin in @cabins { cabin.place is not :held }
 
-  @rope += 1
-  for index in 0..fleet_size { @move_cabin(index) }
+  // The odometer moves last, so that no cabin is ever past the end of its place.
+  for index in 0..fleet_size {
+    invariant every i in 0..index { is_in_place(@cabins[i], @rope + 1) }
+
+    @move_cabin(index)
+  }
+
   for station in Station.all { @feed_from_garage(station) }
+  @rope += 1
 }
 
-// Hands the cabin on to its next place, if it has reached the end of this one.
+// The mark that the rope is about to reach.
+fn Lift.next_mark(self) -> Int { @rope + 1 }
+
+// Hands the cabin on to its next place, if the next meter brings it to the end of this one.
 fn Lift.move_cabin(edit self, index: CabinIndex) {
   // A cabin that reaches its launch is let go if its grip is sound, and otherwise held and marked.
-  claim if old @cabins[index].place is :departing(_, mark) and mark == @rope {
+  claim if old @cabins[index].place is :departing(_, mark) and mark == @next_mark() {
     if old @cabins[index].grip >= min_grip {
-      @cabins[index].place == :on_rope(@rope)
+      @cabins[index].place == :on_rope(@next_mark())
     } else {
       @cabins[index].place is :held and @cabins[index].is_faulty and @is_stopped
     }
@@ -259,12 +279,12 @@ fn Lift.move_cabin(edit self, index: CabinIndex) {
 
   match @cabins[index].place {
     :garaged | :held => {}
-    :arriving(switch_at) => if @rope == switch_at { @pass_switch(index) }
+    :arriving(switch_at) => if @next_mark() == switch_at { @pass_switch(index) }
     :departing(_, launch_at) => {
-      if @rope == launch_at - boarding_lead and @is_boarding() { @board(index) }
-      if @rope == launch_at { @test_and_launch(index) }
+      if @next_mark() == launch_at - boarding_lead and @is_boarding() { @board(index) }
+      if @next_mark() == launch_at { @test_and_launch(index) }
     }
-    :on_rope(launched_at) => if @rope == launched_at + line_length { @unclamp(index) }
+    :on_rope(launched_at) => if @next_mark() == launched_at + line_length { @unclamp(index) }
   }
 }
 
@@ -279,11 +299,12 @@ fn Lift.board(edit self, index: CabinIndex) {
 }
 
 fn Lift.test_and_launch(edit self, index: CabinIndex) {
-  proved require @cabins[index].place is :departing(_, mark) and mark == @rope
+  proved require @cabins[index].place is :departing(_, mark) and mark == @next_mark()
 
+  now = @next_mark()
   edit cabin = @cabins[index]
   if cabin.grip >= min_grip {
-    cabin.place = :on_rope(@rope)
+    cabin.place = :on_rope(now)
   } else {
     cabin.place = :held
     cabin.is_faulty = true
@@ -294,9 +315,10 @@ fn Lift.test_and_launch(edit self, index: CabinIndex) {
 fn Lift.unclamp(edit self, index: CabinIndex) {
   proved require @cabins[index].place is :on_rope(_)
 
+  switch_at = @next_mark() + arrival_travel
   edit cabin = @cabins[index]
   cabin.station = cabin.station.opposite()
-  cabin.place = :arriving(@rope + arrival_travel)
+  cabin.place = :arriving(switch_at)
 }
 
 fn Lift.pass_switch(edit self, index: CabinIndex) {
@@ -329,18 +351,18 @@ fn Lift.book_launch(edit self, index: CabinIndex) {
   station = @cabins[index].station
   launch_at = @pace(station).next_launch()
   @last_launches[Int(station)] = launch_at
-  @cabins[index].place = :departing(@rope, launch_at)
+  @cabins[index].place = :departing(@next_mark(), launch_at)
 }
 
 fn Lift.pace(self, station: Station) -> Pace {
-  Pace { now: @rope, last_launch: @last_launches[Int(station)], cabins: @wanted() }
+  Pace { now: @next_mark(), last_launch: @last_launches[Int(station)], cabins: @wanted() }
 }
 
 fn Lift.is_switch_clear(self, station: Station) -> Bool {
   @cabins.all(
     cabin => cabin.station != station or match cabin.place {
-      :arriving(switch_at) => switch_at - @rope >= switch_clearance
-      :departing(entered_at, _) => @rope - entered_at >= switch_clearance
+      :arriving(switch_at) => switch_at - @next_mark() >= switch_clearance
+      :departing(entered_at, _) => @next_mark() - entered_at >= switch_clearance
       :garaged | :held | :on_rope(_) => true
     }
   )
