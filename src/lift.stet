@@ -4,6 +4,7 @@ import ./layout {
   arrival_travel, boarding_lead, line_length, loop_length, min_spacing, seats, switch_clearance,
 }
 import ./pacing { Capacity, Pace }
+import ./ride { keeps_its_riders }
 import ./wind { Wind, weather }
 
 pub const max_queue = 1_000_000
@@ -32,6 +33,23 @@ pub type Lift {
 
   // Everyone who has boarded and not stepped off is in a cabin.
   claim @cabins.sum(cabin => cabin.riders) == @boarded - @alighted
+
+  // Nobody leaves a moving cabin before the end of the far arrival platform. The two exceptions act
+  // just before the odometer moves, so they're judged as a part of `move_one_meter`.
+  claim every method except [move_cabin, pass_switch] {
+    every i in 0..fleet_size { keeps_its_riders(old @cabins[i], @cabins[i], @rope) }
+  }
+
+  // Riders step off a held cabin one a second at most, and the rope stands still while it's held.
+  // `recover` is judged as a part of `run_one_second`, which moves the clock.
+  claim every method except [recover] {
+    every i in 0..fleet_size {
+      if old @cabins[i].place is :held {
+        @cabins[i].riders >= old @cabins[i].riders - (@seconds - old @seconds)
+          and (@cabins[i].place is not :held or @rope == old @rope)
+      }
+    }
+  }
 
   // Cabins on the same line, or booked for it, are at least the minimum spacing apart.
   claim every i in 0..fleet_size {
@@ -217,7 +235,12 @@ pub fn Lift.advance(edit self, seconds: Int) {
     @is_stopped and @rope == old @rope and @cabins == old @cabins
   }
 
-  for _ in 0..seconds { @run_one_second() }
+  for _ in 0..seconds {
+    invariant @rope >= old @rope
+    invariant every i in 0..fleet_size { keeps_its_riders(old @cabins[i], @cabins[i], @rope) }
+
+    @run_one_second()
+  }
 }
 
 fn Lift.run_one_second(edit self) {
@@ -225,12 +248,27 @@ fn Lift.run_one_second(edit self) {
     @is_stopped and @rope == old @rope and @cabins == old @cabins
   }
 
+  claim @seconds == old @seconds + 1 and @rope >= old @rope
+
   @seconds += 1
   match @motion() {
     :running => for _ in 0..@speed() {
+      invariant every i in 0..fleet_size { keeps_its_riders(old @cabins[i], @cabins[i], @rope) }
+
       if not @is_stopped { @move_one_meter() }
     }
-    :recovering => for index in 0..fleet_size { @recover(index) }
+    :recovering => for index in 0..fleet_size {
+      invariant every i in index..fleet_size { @cabins[i] == old @cabins[i] }
+      invariant every i in 0..index {
+        if old @cabins[i].place is :held {
+          @cabins[i].riders >= old @cabins[i].riders - 1
+        } else {
+          @cabins[i] == old @cabins[i]
+        }
+      }
+
+      @recover(index)
+    }
     :stopped | :grip_fault | :wind_hold => {}
   }
 }
@@ -313,7 +351,7 @@ fn Lift.test_and_launch(edit self, index: CabinIndex) {
 }
 
 fn Lift.unclamp(edit self, index: CabinIndex) {
-  proved require @cabins[index].place is :on_rope(_)
+  proved require @cabins[index].place is :on_rope(mark) and mark + line_length == @next_mark()
 
   switch_at = @next_mark() + arrival_travel
   edit cabin = @cabins[index]
@@ -322,7 +360,7 @@ fn Lift.unclamp(edit self, index: CabinIndex) {
 }
 
 fn Lift.pass_switch(edit self, index: CabinIndex) {
-  proved require @cabins[index].place is :arriving(_)
+  proved require @cabins[index].place is :arriving(mark) and mark == @next_mark()
 
   @alighted += @cabins[index].riders
   @cabins[index].riders = 0
@@ -347,6 +385,7 @@ fn Lift.feed_from_garage(edit self, station: Station) {
 // Moves a cabin from the switch to the departure platform.
 fn Lift.book_launch(edit self, index: CabinIndex) {
   proved require @cabins[index].place is :arriving(_) | :garaged and not @cabins[index].is_faulty
+  proved require @cabins[index].riders == 0
 
   station = @cabins[index].station
   launch_at = @pace(station).next_launch()
