@@ -4,7 +4,7 @@ import ./layout {
   arrival_travel, boarding_lead, line_length, loop_length, min_spacing, seats, switch_clearance,
 }
 import ./pacing { Capacity, Pace }
-import ./ride { keeps_its_riders }
+import ./ride { after_recovering, has_unloaded, keeps_its_riders, seconds_left, turns_around }
 import ./wind { Wind, weather }
 
 pub const max_queue = 1_000_000
@@ -49,6 +49,11 @@ pub type Lift {
           and (@cabins[i].place is not :held or @rope == old @rope)
       }
     }
+  }
+
+  // Only time and the wind change how long a cabin's riders have left.
+  claim every pub method except [advance, set_wind] {
+    every i in 0..fleet_size { seconds_left(self, i) == seconds_left(old self, i) }
   }
 
   // Cabins on the same line, or booked for it, are at least the minimum spacing apart.
@@ -190,6 +195,10 @@ pub fn Lift.is_empty(self) -> Bool {
 // cabin's launch is booked before anyone boards it. It supposes that a stopped lift is started now,
 // and that no other grip fails.
 pub fn Lift.seconds_to_clear(self) -> Int {
+  // It's the longest that any cabin has left. `advance` claims that each is emptied in that time.
+  claim every i in 0..fleet_size { seconds_left(self, i) <= result }
+  claim any i in 0..fleet_size { seconds_left(self, i) == result }
+
   held_riders = @cabins.filter(cabin => cabin.place is :held).map(cabin => cabin.riders).max()
   last_mark = @cabins.filter_map(cabin => cabin.ride_ends_at()).max() else return held_riders else 0
 
@@ -235,9 +244,26 @@ pub fn Lift.advance(edit self, seconds: Int) {
     @is_stopped and @rope == old @rope and @cabins == old @cabins
   }
 
-  for _ in 0..seconds {
+  // Unless a stop, a failed grip or a storm holds the lift up, each cabin is empty at the very
+  // second forecast for it, and not before, whoever boards the others meanwhile.
+  claim if not @is_stopped and old @wind < 90 {
+    every i in 0..fleet_size {
+      if 0 <= seconds <= seconds_left(old self, i) {
+        (@cabins[i].riders == 0) == (seconds == seconds_left(old self, i))
+      }
+    }
+  }
+
+  for done in 0..seconds {
     invariant @rope >= old @rope
     invariant every i in 0..fleet_size { keeps_its_riders(old @cabins[i], @cabins[i], @rope) }
+    invariant if not @is_stopped and @wind < 90 {
+      every i in 0..fleet_size {
+        if done <= seconds_left(old self, i) {
+          seconds_left(self, i) == seconds_left(old self, i) - done
+        }
+      }
+    }
 
     @run_one_second()
   }
@@ -250,22 +276,30 @@ fn Lift.run_one_second(edit self) {
 
   claim @seconds == old @seconds + 1 and @rope >= old @rope
 
+  // Every occupied cabin comes a second nearer to being empty.
+  claim if not @is_stopped and @wind < 90 {
+    every i in 0..fleet_size {
+      if old @cabins[i].riders > 0 { seconds_left(self, i) == seconds_left(old self, i) - 1 }
+    }
+  }
+
+  claim if not @is_stopped {
+    every i in 0..fleet_size { has_unloaded(old @cabins[i], @cabins[i], @rope) }
+  }
+
   @seconds += 1
   match @motion() {
-    :running => for _ in 0..@speed() {
+    :running => for moved in 0..@speed() {
+      invariant @is_stopped or @rope == old @rope + moved
       invariant every i in 0..fleet_size { keeps_its_riders(old @cabins[i], @cabins[i], @rope) }
+      invariant @is_stopped
+        or every i in 0..fleet_size { has_unloaded(old @cabins[i], @cabins[i], @rope) }
 
       if not @is_stopped { @move_one_meter() }
     }
     :recovering => for index in 0..fleet_size {
+      invariant every i in 0..index { @cabins[i] == after_recovering(old @cabins[i]) }
       invariant every i in index..fleet_size { @cabins[i] == old @cabins[i] }
-      invariant every i in 0..index {
-        if old @cabins[i].place is :held {
-          @cabins[i].riders >= old @cabins[i].riders - 1
-        } else {
-          @cabins[i] == old @cabins[i]
-        }
-      }
 
       @recover(index)
     }
@@ -290,14 +324,24 @@ fn Lift.move_one_meter(edit self) {
   // The rope never moves while a cabin stands at a grip test that it failed.
   proved require not @is_stopped and every cabin in @cabins { cabin.place is not :held }
 
+  claim @rope == old @rope + 1
+  claim every i in 0..fleet_size { turns_around(old @cabins[i], @cabins[i], @rope) }
+
   // The odometer moves last, so that no cabin is ever past the end of its place.
   for index in 0..fleet_size {
     invariant every i in 0..index { is_in_place(@cabins[i], @rope + 1) }
+    invariant every i in 0..index { turns_around(old @cabins[i], @cabins[i], @rope + 1) }
+    invariant every i in index..fleet_size { @cabins[i] == old @cabins[i] }
 
     @move_cabin(index)
   }
 
-  for station in Station.all { @feed_from_garage(station) }
+  for station in Station.all {
+    invariant every i in 0..fleet_size { turns_around(old @cabins[i], @cabins[i], @rope + 1) }
+
+    @feed_from_garage(station)
+  }
+
   @rope += 1
 }
 

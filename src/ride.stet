@@ -1,10 +1,11 @@
 // What a rider may count on, in terms for the lift's claims. None of this is built, and it calls
 // none of the code that it judges.
-import ./cabin { Cabin, Station }
+import ./cabin { Cabin, CabinIndex, Station }
 import ./layout { arrival_travel, boarding_lead, line_length, min_travel }
+import ./lift { Lift }
 
 // The mark at which a cabin comes to the end of the arrival platform that it's heading for.
-pub spec fn arrival_mark(cabin: Cabin) -> Int? {
+spec fn arrival_mark(cabin: Cabin) -> Int? {
   match cabin.place {
     :departing(_, launch) | :on_rope(launch) => launch + line_length + arrival_travel
     :arriving(mark) => mark
@@ -29,4 +30,72 @@ pub spec fn keeps_its_riders(was: Cabin, now: Cabin, rope: Int) -> Bool {
   } else {
     true
   }
+}
+
+// If the rope has just brought the cabin to its arrival mark, it's empty and at the far station.
+pub spec fn has_unloaded(was: Cabin, now: Cabin, rope: Int) -> Bool {
+  if was.riders > 0 and arrival_mark(was) is some(arrival) and arrival <= rope {
+    is_turning(now, arrival) and now.station == destination(was)
+  } else {
+    true
+  }
+}
+
+// What one meter does to a cabin that's between unloading and boarding.
+pub spec fn turns_around(was: Cabin, now: Cabin, rope: Int) -> Bool {
+  has_turned = is_turning(now, rope) and now.station == was.station
+  match was.place {
+    :garaged => has_turned
+    :arriving(mark) => mark != rope or has_turned
+    :departing(_, launch) => rope >= launch - boarding_lead or now == was
+    :held | :on_rope(_) => true
+  }
+}
+
+// The cabin is empty, and had the whole departure platform ahead of it at the mark `since`.
+spec fn is_turning(cabin: Cabin, since: Int) -> Bool {
+  cabin.riders == 0 and match cabin.place {
+    :garaged => true
+    :departing(_, launch) => launch >= since + min_travel
+    :arriving(_) | :held | :on_rope(_) => false
+  }
+}
+
+// What one second of a recovery does to a cabin.
+pub spec fn after_recovering(cabin: Cabin) -> Cabin {
+  if cabin.place is not :held { return cabin }
+  if cabin.riders == 0 { return Cabin { ..cabin, place: :garaged } }
+  Cabin { ..cabin, riders: cabin.riders - 1 }
+}
+
+// How long until this cabin's riders are all off. As in README.md, it supposes that a stopped lift
+// is started now, and that a storm eases now.
+pub spec fn seconds_left(lift: Lift, index: CabinIndex) -> Int {
+  claim result >= 0 and (result == 0) == (lift.cabins[index].riders == 0)
+
+  cabin = lift.cabins[index]
+  if cabin.riders > 0 and arrival_mark(cabin) is some(arrival) {
+    recovery_seconds(lift.cabins) + (arrival - lift.rope).ceil_div(speed_in(min(lift.wind, 89)))
+  } else {
+    cabin.riders
+  }
+}
+
+// How long the rope will stand still for held cabins to be emptied and garaged.
+spec fn recovery_seconds(cabins: [Cabin]) -> Int {
+  claim result >= 0
+  claim every cabin in cabins {
+    if cabin.place is :held { cabin.riders < result }
+  }
+
+  claim result == 0 or any cabin in cabins { cabin.place is :held and cabin.riders + 1 == result }
+
+  last = cabins.last() else return 0
+  others = recovery_seconds(cabins[..cabins.size - 1])
+  if last.place is :held { max(others, last.riders + 1) } else { others }
+}
+
+// The rope's speed, from the table in README.md.
+pub spec fn speed_in(wind: Int) -> Int {
+  if wind < 50 { 5 } else if wind < 70 { 3 } else if wind < 90 { 2 } else { 0 }
 }
