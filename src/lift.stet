@@ -4,7 +4,9 @@ import ./layout {
   arrival_travel, boarding_lead, line_length, loop_length, min_spacing, seats, switch_clearance,
 }
 import ./pacing { Capacity, Pace }
-import ./ride { after_recovering, has_unloaded, keeps_its_riders, seconds_left, turns_around }
+import ./ride {
+  after_recovering, has_unloaded, keeps_its_riders, seconds_left, speed_in, turns_around,
+}
 import ./wind { Wind, weather }
 
 pub const max_queue = 1_000_000
@@ -131,6 +133,10 @@ spec fn is_in_place(cabin: Cabin, rope: Int) -> Bool {
   }
 }
 
+spec fn none_is_held(cabins: [Cabin]) -> Bool {
+  every cabin in cabins { cabin.place is not :held }
+}
+
 spec fn stays_out_of_service(was: Cabin, now: Cabin) -> Bool {
   if was.is_faulty {
     now.is_faulty
@@ -244,6 +250,15 @@ pub fn Lift.advance(edit self, seconds: Int) {
     @is_stopped and @rope == old @rope and @cabins == old @cabins
   }
 
+  // Only a stop or a held cabin keeps the rope from the wind's speed. Changing the fleet never
+  // does.
+  claim if not @is_stopped and none_is_held(old @cabins) and seconds >= 0 {
+    @rope == old @rope + seconds * speed_in(old @wind)
+  }
+
+  // Nobody boards from a gale up, or once the lift has been closed.
+  claim if old @wind >= 70 or old @requested == 0 { @boarded == old @boarded }
+
   // Unless a stop, a failed grip or a storm holds the lift up, each cabin is empty at the very
   // second forecast for it, and not before, whoever boards the others meanwhile.
   claim if not @is_stopped and old @wind < 90 {
@@ -256,6 +271,10 @@ pub fn Lift.advance(edit self, seconds: Int) {
 
   for done in 0..seconds {
     invariant @rope >= old @rope
+    invariant if not @is_stopped and none_is_held(old @cabins) {
+      @rope == old @rope + done * speed_in(@wind)
+    }
+
     invariant every i in 0..fleet_size { keeps_its_riders(old @cabins[i], @cabins[i], @rope) }
     invariant if not @is_stopped and @wind < 90 {
       every i in 0..fleet_size {
@@ -275,6 +294,10 @@ fn Lift.run_one_second(edit self) {
   }
 
   claim @seconds == old @seconds + 1 and @rope >= old @rope
+
+  claim if not @is_stopped and none_is_held(old @cabins) { @rope == old @rope + speed_in(@wind) }
+
+  claim if @wind >= 70 or @requested == 0 { @boarded == old @boarded }
 
   // Every occupied cabin comes a second nearer to being empty.
   claim if not @is_stopped and @wind < 90 {
@@ -322,9 +345,10 @@ fn Lift.recover(edit self, index: CabinIndex) {
 
 fn Lift.move_one_meter(edit self) {
   // The rope never moves while a cabin stands at a grip test that it failed.
-  proved require not @is_stopped and every cabin in @cabins { cabin.place is not :held }
+  proved require not @is_stopped and none_is_held(@cabins)
 
   claim @rope == old @rope + 1
+  claim if @wind >= 70 or @requested == 0 { @boarded == old @boarded }
   claim every i in 0..fleet_size { turns_around(old @cabins[i], @cabins[i], @rope) }
 
   // The odometer moves last, so that no cabin is ever past the end of its place.

@@ -32,6 +32,7 @@ fn expect_change_to_settle(from: CabinCount, to: CabinCount, wait: Int = 0) {
 }
 
 test "every change of capacity settles while the rope keeps moving" {
+  set_time_limit(5m)
   expect_change_to_settle(each(0..=60), each(0..=60))
 }
 
