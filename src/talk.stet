@@ -4,6 +4,7 @@ import shared_state
 import tasks
 import server/listener
 import ./command { Command }
+import ./lift { Lift }
 import ./report
 import ./state { Shared }
 
@@ -33,6 +34,10 @@ pub fn handle_connection(edit connection: listener.Connection) {
 }
 
 fn run(request: Command) -> Text {
+  // The lift's claims let these two undo a fault, so only their own commands may call them.
+  claim before Lift.repair(_, index) { request == :repair(index) }
+  claim before Lift.start(_) { request is :start }
+
   match request {
     :poll => return shared_state.read(Shared, lift => report.poll(lift))
     :status => return shared_state.read(Shared, lift => report.status(lift))
