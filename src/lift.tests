@@ -168,6 +168,40 @@ test "when the spares run out, the sound cabins share the loop until the others 
   expect_to_settle(edit lift, 60, within: 3600)
 }
 
+test "a held cabin's riders rejoin a full queue, even in a storm, but not while it's stopped" {
+  var lift = Lift.new()
+  lift.set_grip(0, 0)
+  lift.add_riders(:valley, 5)
+  lift.request_capacity(48)
+  lift.advance(100)
+  lift.add_riders(:valley, 1_000_000)
+  lift.set_wind(300)
+  lift.start()
+  lift.advance(2)
+  expect lift.aboard() == 3 and lift.waiting(:valley) == 1_000_002
+
+  lift.stop()
+  lift.advance(100)
+  expect lift.aboard() == 3 and lift.seconds_to_clear() == 3
+
+  lift.start()
+  lift.advance(4)
+  expect lift.cabins[0].place is :garaged and lift.motion() is :wind_hold
+  expect lift.waiting(:valley) == 1_000_005 and lift.waiting(:mountain) == 0
+}
+
+test "cabins are put away at the station they reach, and each garage feeds its lowest number" {
+  var lift = running_with(60)
+  lift.request_capacity(0)
+  lift.advance(310)
+  lowest = Station.all.filter_map(station => lift.cabins.find_where(c => c.station == station))
+  expect lowest.size == 2
+
+  lift.request_capacity(96)
+  lift.advance(1)
+  for index, cabin in lift.cabins { expect (cabin.place is not :garaged) == lowest.has(index) }
+}
+
 test "grips that fail in both stations at once are both recovered, in the time forecast" {
   var lift = running_with(60)
   lift.add_riders(:valley, 1000)

@@ -60,6 +60,19 @@ test "a line that isn't a command closes the connection" with scenarios {
   })
 }
 
+test "a line may have 256 bytes" with scenarios {
+  with_server(() => { expect send("a", "{"stop".pad_end(256)}\n") == "ok\n" })
+}
+
+test "a minute's silence closes the connection, and the lift carries on" with scenarios {
+  with_server(() => {
+    expect send("a", "capacity 48\n") == "ok\n"
+    expect not write_bytes("a", "", 55s).is_closed()
+    expect write_bytes("a", "", 10s).is_closed()
+    expect send("b", "status\n").contains(" requested=48 ")
+  })
+}
+
 test "closing brings everyone off, and the status counts down to empty" with scenarios {
   with_server(() => {
     expect send("a", "capacity 2880\nriders valley 20\nadvance 20\ncapacity 0\n")

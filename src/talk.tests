@@ -109,10 +109,31 @@ fn Day.watch_one_second(self, before: Poll) -> Poll {
       expect @weak.has(index + 1) and field(after.status, "state") == "grip_fault"
     }
 
+    if was.is_faulty { expect now.is_faulty }
     if now.is_on_rope() and was.is_on_rope() { expect now.riders == was.riders }
+    if now.riders < was.riders and not was.place.ends_with("grip_test") {
+      // It was within a second's creep of the end of the arrival platform.
+      expect was.place.ends_with("arrival") and was.cm >= 950
+      expect not now.place.ends_with("arrival")
+    }
+
     if number(before.status, "speed") == 0 and not was.place.ends_with("grip_test") {
       expect now == was
     }
+  }
+
+  // Riders come out of the queue where they board, and only a held cabin's go back into it.
+  for station in ["valley", "mountain"] {
+    var taken = 0
+    for index, now in after.cabins {
+      was = before.cabins[index]
+      if was.place == "{station}_departure" or was.place == "{station}_grip_test" {
+        taken += now.riders - was.riders
+      }
+    }
+
+    queue = "{station}_queue"
+    expect number(after.status, queue) == number(before.status, queue) - taken
   }
 
   after
