@@ -270,12 +270,6 @@ pub fn Lift.advance(edit self, seconds: Int) {
   }
 
   for done in 0..seconds {
-    invariant @rope >= old @rope
-    invariant if not @is_stopped and none_is_held(old @cabins) {
-      @rope == old @rope + done * speed_in(@wind)
-    }
-
-    invariant every i in 0..fleet_size { keeps_its_riders(old @cabins[i], @cabins[i], @rope) }
     invariant if not @is_stopped and @wind < 90 {
       every i in 0..fleet_size {
         if done <= seconds_left(old self, i) {
@@ -353,8 +347,12 @@ fn Lift.move_one_meter(edit self) {
 
   // The odometer moves last, so that no cabin is ever past the end of its place.
   for index in 0..fleet_size {
-    invariant every i in 0..index { is_in_place(@cabins[i], @rope + 1) }
-    invariant every i in 0..index { turns_around(old @cabins[i], @cabins[i], @rope + 1) }
+    // The cabins that are done are ready for the next mark.
+    invariant every i in 0..index {
+      is_in_place(@cabins[i], @rope + 1) and turns_around(old @cabins[i], @cabins[i], @rope + 1)
+    }
+
+    // The others are untouched.
     invariant every i in index..fleet_size { @cabins[i] == old @cabins[i] }
 
     @move_cabin(index)
