@@ -73,18 +73,36 @@ The errors `out_of_range`, `queue_full` and `not_in_garage` change nothing. `bad
 | `place` | `uphill`, `downhill`, or a station's name with `_arrival`, `_garage`, `_departure` or `_grip_test` |
 | `at` | Meters from the start of that place |
 
+## How long gaps take to even out
+A gap runs from one launch to the next. These are the limits, in a calm with no stops, for the lift to have the cabins it wants and launch them evenly. A slower rope takes longer in proportion.
+
+| After | Within |
+|-|-|
+| A new lift is asked for a capacity | 10 minutes, which is one lap |
+| The next change of capacity, once that lap is done | An hour, or 75 minutes if it's to two cabins |
+| Any other run of changes, faults and wind | Two hours |
+
+Stations can only close a hole by 100 m in each half lap. The slowest case that a search found takes 115 minutes: about ten cabins leave the garage in one bunch, and the capacity is then cut to just those.
+
 ## What's proved, and what's tested
-Proved of the simulated lift, for any sequence of commands (src/lift.stet):
-- A cabin with a weak grip is never launched. One that comes to its test is held, is marked faulty and stops the lift. The rope doesn't move while it's held, and it's only ever held or garaged while it has the mark.
-- Two cabins on the same line are never closer than the minimum spacing.
-- A cabin in a garage never has a rider.
-- The riders in the cabins number those who boarded less those who alighted, and the lift counts as empty exactly when that's none.
+Proved of the simulated lift, for any sequence of commands (src/lift.stet, with terms from src/ride.stet):
+- **Grips.** A cabin with a weak grip is never launched. One that comes to its test is held, is marked faulty and stops the lift, and a sound one is launched. The rope doesn't move while a cabin is held.
+- **Marks.** Only `repair` clears a faulty mark, and only on the garaged cabin that it names. Until then, the cabin is held or garaged in the station where it failed.
+- **Stops.** Only `stop` or a failed grip stops the lift, and only `start` undoes that. Unless it's stopped or a cabin is held, the rope moves at the speed in the table of winds, whatever the capacity.
+- **Spacing.** Two cabins on the same line are never closer than the minimum spacing.
+- **Garages.** A cabin in a garage never has a rider.
+- **Leaving a cabin.** Riders stay in their cabin until the end of the far station's arrival platform. The only other way off is from a cabin that's held at the grip test where they boarded, one a second at most.
+- **Empty.** The riders in the cabins number those who boarded less those who alighted, and the lift counts as empty exactly when that's none. Nobody boards from a gale up, or at a capacity of 0.
+- **`clear_in`.** Everyone on board is off in that time, and the last of them at that very second, while others go on boarding. That's so as long as the wind stays the same and below 90, the lift is started, and no stop or failed grip follows. Other commands may come meanwhile.
+
+The proofs are about the lift's methods, and take the dimensions and the 80% from the code's constants. Of the protocol, they only show that a repair or a start needs its own command (src/talk.stet).
 
 Only tested:
-- Reading commands and writing replies. Random days check the rules above again from the replies alone.
-- That cabins keep moving, riders get off at the far station, and cabins don't touch on the platforms.
-- That `clear_in` is right to the second, and the rules on wind.
-- That the lift carries the capacity asked for, and that its gaps become even. Gaps are measured from launch to launch, at full speed. From the garage that takes one 10-minute lap. A change of capacity after that takes up to an hour, or 75 minutes if it's to two cabins. After a run of faults and changes, it takes up to two hours.
-- The real-time clock, clients that act at once, and the longest queues on the built server.
+- Reading commands and writing replies, including each cabin's `at` and the `state`. Random days check the rules on grips, spacing, garages, riders and `clear_in` again from the replies alone, with the numbers on this page.
+- That the lift carries the capacity asked for, and the limits on evening out. All 3,721 changes from one fleet to another are tried at the end of the first lap, and a sample at other moments. The two hours are tried on bunches and after random days.
+- That waiting riders do board, that the queues account for them, and which cabins are fed in or put away.
+- That cabins don't touch on the platforms.
+- That a held cabin is emptied in a storm, and that `clear_in` holds once a storm eases.
+- The real-time clock, clients that act at once, the limits on a line and on silence, and the longest queues on the built server.
 
-Overflow in the odometer and the counters is checked at run time.
+`server_full` isn't tested. Overflow in the odometer and the counters is checked at run time.
