@@ -63,6 +63,35 @@ test "cabins that all left the garage in one bunch spread out within two hours" 
   expect_to_settle(edit lift, cabins, within: 7200)
 }
 
+// Runs the lift for `seconds`, not counting the time that it takes to garage each cabin that fails.
+fn Lift.run_through_faults(edit self, seconds: Int) {
+  for _ in 0..seconds {
+    @advance(1)
+    if @motion() is :grip_fault {
+      @start()
+      @advance(1)
+    }
+  }
+}
+
+// Going from 33 cabins to 60 feeds cabins in between the others. Then all but nine of them fail.
+test "a bunch that's left of a line that was filled in spreads out within two hours" {
+  var lift = Lift.new()
+  for (cabins, seconds) in [(33, 425), (60, 554)] {
+    lift.request_capacity(cabins * 48)
+    lift.advance(seconds)
+  }
+
+  for index in 23..47 { lift.set_grip(index, 0) }
+  lift.run_through_faults(227)
+  for index in 46..106 { lift.set_grip(index % 64, 0) }
+  lift.run_through_faults(230)
+
+  for index in 0..64 { lift.set_grip(index, 100) }
+  lift.request_capacity(9 * 48)
+  expect_to_settle(edit lift, 9, within: 7200)
+}
+
 test "with queues at both ends, the lift carries the capacity that was asked for" {
   capacity = each(48, 1000, 2880)
   var lift = Lift.new()
