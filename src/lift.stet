@@ -1,12 +1,14 @@
 // The whole lift and its rules. Nothing here reads a clock or a socket.
 import ./cabin { Cabin, CabinIndex, Grip, Station, fleet_size, min_grip }
 import ./layout {
-  arrival_travel, boarding_lead, line_length, loop_length, min_spacing, seats, switch_clearance,
+  arrival_travel, boarding_lead, line_length, loop_length, max_travel, min_spacing, seats,
+  switch_clearance,
 }
 import ./pacing { Capacity, Pace }
 import ./ride {
   after_recovering, has_unloaded, keeps_its_riders, seconds_left, speed_in, turns_around,
 }
+import ./traffic { can_follow, fits_bookings, keep_their_distance, leaves_room_for }
 import ./wind { Wind, weather }
 
 pub const max_queue = 1_000_000
@@ -69,6 +71,17 @@ pub type Lift {
   claim every cabin in @cabins {
     if launch_mark(cabin) is some(mark) { mark <= @last_launches[Int(cabin.station)] }
   }
+
+  // No bunch is tighter than a full line. The limit on evening out depends on that.
+  claim every i in 0..fleet_size {
+    every j in 0..fleet_size {
+      if i != j { keep_their_distance(@cabins[i], @cabins[j]) }
+    }
+  }
+
+  // No station books a launch that's beyond its conveyor's range, or pushes a later cabin's there.
+  claim every cabin in @cabins { fits_bookings(cabin, @last_launches) }
+  claim max(@last_launches[0], @last_launches[1]) <= @rope + 1 + max_travel
 
   // No cabin misses the end of its place, so none runs past a grip test or an arrival platform.
   claim every cabin in @cabins { is_in_place(cabin, @rope) }
@@ -452,11 +465,20 @@ fn Lift.feed_from_garage(edit self, station: Station) {
 fn Lift.book_launch(edit self, index: CabinIndex) {
   proved require @cabins[index].place is :arriving(_) | :garaged and not @cabins[index].is_faulty
   proved require @cabins[index].riders == 0
+  proved require @has_room_to_book(index)
 
   station = @cabins[index].station
   launch_at = @pace(station).next_launch()
-  @last_launches[Int(station)] = launch_at
   @cabins[index].place = :departing(@next_mark(), launch_at)
+  @last_launches[Int(station)] = launch_at
+}
+
+// There's room for a cabin that's at the switch now, and for each that's coming after it.
+spec fn Lift.has_room_to_book(self, index: CabinIndex) -> Bool {
+  station = @cabins[index].station
+  launch = @pace(station).next_launch()
+  is_clear = every i in 0..fleet_size { i == index or leaves_room_for(@cabins[i], station, launch) }
+  is_clear and can_follow(@last_launches[Int(station)], @next_mark())
 }
 
 fn Lift.pace(self, station: Station) -> Pace {

@@ -5,7 +5,7 @@ import ./layout { arrival_travel, boarding_lead, line_length, min_travel }
 import ./lift { Lift }
 
 // The mark at which a cabin comes to the end of the arrival platform that it's heading for.
-spec fn arrival_mark(cabin: Cabin) -> Int? {
+pub spec fn arrival_mark(cabin: Cabin) -> Int? {
   match cabin.place {
     :departing(_, launch) | :on_rope(launch) => launch + line_length + arrival_travel
     :arriving(mark) => mark
@@ -13,7 +13,7 @@ spec fn arrival_mark(cabin: Cabin) -> Int? {
   }
 }
 
-spec fn destination(cabin: Cabin) -> Station {
+pub spec fn destination(cabin: Cabin) -> Station {
   if cabin.place is :arriving(_) { return cabin.station }
   if cabin.station is :valley { :mountain } else { :valley }
 }
