@@ -82,14 +82,14 @@ A gap runs from one launch to the next. These are the limits, in a calm with no 
 | The next change of capacity, once that lap is done | An hour, or 75 minutes if it's to two cabins |
 | Any other run of changes, faults and wind | Two hours |
 
-Stations can only close a hole by 100 m in each half lap. The slowest case that a search found takes 115 minutes: about ten cabins leave the garage in one bunch, and the capacity is then cut to just those.
+Stations can only close a hole by 100 m in each half lap. The slowest case that a search found takes just over 116 minutes: failed grips or a cut in capacity leave only one bunch of about eight cabins, 50 m apart.
 
 ## What's proved, and what's tested
-Proved of the simulated lift, for any sequence of commands (src/lift.stet, with terms from src/ride.stet):
+Proved of the simulated lift, for any sequence of commands (src/lift.stet, with terms from src/ride.stet and src/traffic.stet):
 - **Grips.** A cabin with a weak grip is never launched. One that comes to its test is held, is marked faulty and stops the lift, and a sound one is launched. The rope doesn't move while a cabin is held.
 - **Marks.** Only `repair` clears a faulty mark, and only on the garaged cabin that it names. Until then, the cabin is held or garaged in the station where it failed.
 - **Stops.** Only `stop` or a failed grip stops the lift, and only `start` undoes that. Unless it's stopped or a cabin is held, the rope moves at the speed in the table of winds, whatever the capacity.
-- **Spacing.** Two cabins on the same line are never closer than the minimum spacing.
+- **Spacing.** Two cabins on the same line are never closer than the minimum spacing, or even than the 50 m of a full line.
 - **Garages.** A cabin in a garage never has a rider.
 - **Leaving a cabin.** Riders stay in their cabin until the end of the far station's arrival platform. The only other way off is from a cabin that's held at the grip test where they boarded, one a second at most.
 - **Empty.** The riders in the cabins number those who boarded less those who alighted, and the lift counts as empty exactly when that's none. Nobody boards from a gale up, or at a capacity of 0.

@@ -6,6 +6,7 @@ import ./layout {
 
 const max_in_service = 60
 pub const max_capacity = capacity_of(max_in_service, full_speed)
+const full_line_gap = loop_length / max_in_service
 
 // Riders an hour, in each direction.
 pub type Capacity = Int where 0 <= it <= max_capacity
@@ -41,10 +42,11 @@ pub fn Pace.is_early(self) -> Bool {
   usual_gap * @cabins < loop_length
 }
 
-// Whether a cabin from the garage can have an even gap, and leave the next arrival a launch within
-// the conveyor's range. `next_arrival` is the mark at which that one reaches the switch.
+// Whether a cabin from the garage can have an even gap, and leave the next arrival at least a full
+// line's gap within the conveyor's range. A tighter bunch would leave a longer hole to close.
+// `next_arrival` is the mark at which that one reaches the switch.
 pub fn Pace.has_room(self, next_arrival: Int?) -> Bool {
   if @ideal_launch() > @now + max_travel { return false }
   arrival = next_arrival else return true
-  @next_launch() + min_spacing <= arrival + max_travel
+  @next_launch() + full_line_gap <= arrival + max_travel
 }

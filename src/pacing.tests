@@ -34,6 +34,6 @@ test "a cabin that keeps the gap of a larger fleet is early" {
 test "a cabin is fed in only if it and the next arrival both fit" {
   expect pace(1150).has_room(none)
   expect not pace(1151).has_room(none)
-  expect pace(1150).has_room(1040)
-  expect not pace(1150).has_room(1039)
+  expect pace(1150).has_room(1050)
+  expect not pace(1150).has_room(1049)
 }
