@@ -162,6 +162,18 @@ test "every second of a random day is safe" {
   }
 }
 
+test "the garage leaves a gap between a cabin that it feeds in and one that's arriving" {
+  for line in ["capacity 528", "advance 300", "capacity 96", "advance 272", "wind 50"] {
+    _ = ask(line)
+  }
+
+  _ = ask("capacity 2880")
+  _ = ask("advance 7")
+  now = poll()
+  departing = now.positions("valley_departure").map(cm => cm + 1000)
+  expect spacings(now.positions("valley_arrival") + departing).all(cm => cm > 200)
+}
+
 test "after any day, the lift is empty at the very second forecast" (seed: u64, commands: u8) {
   _ = run_a_day(seed, commands / 4)
   _ = ask("capacity 0")
