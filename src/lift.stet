@@ -8,7 +8,10 @@ import ./pacing { Capacity, Pace }
 import ./ride {
   after_recovering, has_unloaded, keeps_its_riders, seconds_left, speed_in, turns_around,
 }
-import ./traffic { can_follow, fits_bookings, keep_their_distance, leaves_room_for }
+import ./traffic {
+  can_follow, clear_the_switch, fits_bookings, is_clear_of_switch, keep_their_distance,
+  leaves_room_for,
+}
 import ./wind { Wind, weather }
 
 pub const max_queue = 1_000_000
@@ -77,6 +80,18 @@ pub type Lift {
     every j in 0..fleet_size {
       if i != j { keep_their_distance(@cabins[i], @cabins[j]) }
     }
+  }
+
+  // Cabins enter a departure platform one clear of the other. `report.cabins_never_touch` uses
+  // this.
+  claim every i in 0..fleet_size {
+    every j in 0..fleet_size {
+      if i != j { clear_the_switch(@cabins[i], @cabins[j]) }
+    }
+  }
+
+  claim every cabin in @cabins {
+    if cabin.place is :departing(entered_at, _) { entered_at <= @rope + 1 }
   }
 
   // No station books a launch that's beyond its conveyor's range, or pushes a later cabin's there.
@@ -466,6 +481,9 @@ fn Lift.book_launch(edit self, index: CabinIndex) {
   proved require @cabins[index].place is :arriving(_) | :garaged and not @cabins[index].is_faulty
   proved require @cabins[index].riders == 0
   proved require @has_room_to_book(index)
+  proved require every i in 0..fleet_size {
+    i == index or is_clear_of_switch(@cabins[i], @cabins[index].station, @next_mark())
+  }
 
   station = @cabins[index].station
   launch_at = @pace(station).next_launch()

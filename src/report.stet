@@ -1,8 +1,9 @@
 // Writes the reply to a poll.
-import ./cabin { Cabin }
+import ./cabin { Cabin, CabinIndex }
 import ./layout { arrival_platform_cm, arrival_travel, departure_platform_cm }
 import ./lift { Lift }
 import ./pacing
+import ./traffic
 
 pub fn poll(lift: Lift) -> Text {
   var reply = "{status(lift)}\n"
@@ -60,6 +61,26 @@ fn position_cm(cabin: Cabin, rope: Int) -> Int {
     }
     :on_rope(launched_at) => (rope - launched_at) * 100
   }
+}
+
+// Two cabins on a station's platforms are more than their length apart, which is 2 m.
+pub proof fn cabins_never_touch(lift: Lift, i: CabinIndex, j: CabinIndex) {
+  require i != j and lift.cabins[i].station == lift.cabins[j].station
+  require lift.cabins[i].place is :arriving(_) | :departing(_, _)
+  require lift.cabins[j].place is :arriving(_) | :departing(_, _)
+
+  claim (station_cm(lift.cabins[i], lift.rope) - station_cm(lift.cabins[j], lift.rope)).abs() > 200
+
+  if lift.cabins[i].place is :departing(i_entry, i_launch)
+      and lift.cabins[j].place is :departing(j_entry, j_launch) {
+    traffic.stays_behind(lift.rope, i_entry, i_launch, j_entry, j_launch)
+    traffic.stays_behind(lift.rope, j_entry, j_launch, i_entry, i_launch)
+  }
+}
+
+// How far a cabin is from the start of its station. The departure platform follows the 10 m one.
+spec fn station_cm(cabin: Cabin, rope: Int) -> Int {
+  position_cm(cabin, rope) + if cabin.place is :departing(_, _) { 1000 } else { 0 }
 }
 
 fn meters(cm: Int) -> Text { "{cm / 100}.{(cm % 100).zero_pad(2)}" }

@@ -55,7 +55,8 @@ fn Poll.expect_safe(self) {
     arriving = @positions("{station}_arrival")
     departing = @positions("{station}_departure")
     expect arriving.all(cm => 0 <= cm < 1000) and departing.all(cm => 0 <= cm < 2500)
-    expect spacings(arriving + departing.map(cm => cm + 1000)).all(cm => cm >= 200)
+    held = @positions("{station}_grip_test").map(_ => 3500)
+    expect spacings(arriving + departing.map(cm => cm + 1000) + held).all(cm => cm > 200)
   }
 
   for cabin in @cabins {
@@ -169,9 +170,7 @@ test "the garage leaves a gap between a cabin that it feeds in and one that's ar
 
   _ = ask("capacity 2880")
   _ = ask("advance 7")
-  now = poll()
-  departing = now.positions("valley_departure").map(cm => cm + 1000)
-  expect spacings(now.positions("valley_arrival") + departing).all(cm => cm > 200)
+  poll().expect_safe()
 }
 
 test "after any day, the lift is empty at the very second forecast" (seed: u64, commands: u8) {

@@ -7,6 +7,9 @@ import ./ride { arrival_mark, destination }
 // The gap between cabins when all 60 are running, from README.md.
 const full_line_gap = 50
 
+// The rope's travel in which the slowest conveyor moves a cabin by its own length, 2 m.
+const cabin_travel = 20
+
 // Two cabins that are heading for the same station are no closer than those of a full line.
 pub spec fn keep_their_distance(a: Cabin, b: Cabin) -> Bool {
   if destination(a) == destination(b)
@@ -15,6 +18,30 @@ pub spec fn keep_their_distance(a: Cabin, b: Cabin) -> Bool {
     x - y >= full_line_gap or y - x >= full_line_gap
   } else {
     true
+  }
+}
+
+// If `a` is on a departure platform, the cabins on it or heading for it pass the switch more than
+// a cabin's length from `a`, and are launched in the order that they passed it.
+pub spec fn clear_the_switch(a: Cabin, b: Cabin) -> Bool {
+  :departing(entry, launch) = a.place else return true
+  if b.station == a.station and b.place is :departing(b_entry, b_launch) {
+    return b_launch < launch or b_entry - entry > cabin_travel
+  }
+
+  if destination(b) == a.station and arrival_mark(b) is some(arrival) {
+    arrival - entry > cabin_travel
+  }
+}
+
+// At the mark `now`, the cabin is more than its length from this station's switch.
+pub spec fn is_clear_of_switch(cabin: Cabin, station: Station, now: Int) -> Bool {
+  if cabin.station == station and cabin.place is :departing(entry, _) {
+    return now - entry > cabin_travel
+  }
+
+  if destination(cabin) == station and arrival_mark(cabin) is some(arrival) {
+    arrival - now > cabin_travel
   }
 }
 
@@ -41,4 +68,26 @@ pub spec fn fits_bookings(cabin: Cabin, last_launches: [Int; 2]) -> Bool {
   }
 
   is_in_range and launch <= last_launches[1 - ahead] and can_follow(last_launches[ahead], arrival)
+}
+
+// Cabins a and b each cross the 25 m departure platform at a steady speed. So if b is well behind a
+// at both ends of it, it's more than 2 m behind all the way.
+pub proof fn stays_behind(rope: Int, a_entry: Int, a_launch: Int, b_entry: Int, b_launch: Int) {
+  spec a_travel = a_launch - a_entry
+  spec b_travel = b_launch - b_entry
+  spec is_behind = b_entry - a_entry > cabin_travel and b_launch - a_launch >= full_line_gap
+
+  require min_travel <= a_travel <= max_travel and a_entry - 1 <= rope < a_launch
+  require min_travel <= b_travel <= max_travel and b_entry - 1 <= rope < b_launch
+
+  spec a_cm = (rope - a_entry) * 2500 / a_travel
+  spec b_cm = (rope - b_entry) * 2500 / b_travel
+  claim if is_behind { a_cm - b_cm > 200 }
+
+  // a is at least as far along as it would be at b's speed, counting from one end or the other.
+  if is_behind and b_entry <= rope {
+    done = if a_travel <= b_travel { rope - a_entry } else { b_travel - (a_launch - rope) }
+    prove a_cm >= done * 2500 / b_travel
+    prove done * 2500 / b_travel - b_cm > 200
+  }
 }
