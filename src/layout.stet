@@ -22,8 +22,9 @@ pub const boarding_lead = 75
 
 pub const loop_length = 2 * (line_length + arrival_travel + usual_travel)
 
-// The garage feeds a cabin in only when no other is this near its switch, on either side.
-pub const switch_clearance = 20
+// The garage feeds a cabin in only when no other is this near its switch, on either side. On the
+// arrival platform that's 2.1 m, and a cabin is 2 m long.
+pub const switch_clearance = 21
 
 // The platforms' real lengths. A cabin creeps along them, at a fraction of the rope's speed.
 pub const arrival_platform_cm = 1000
