@@ -141,6 +141,10 @@ pub type Lift {
     }
   }
 
+  // The wind and the capacity stay as they were last set.
+  claim every method except [set_wind] { @wind == old @wind }
+  claim every method except [request_capacity] { @requested == old @requested }
+
   // Only `start` undoes a stop.
   claim every method except [start] {
     if old @is_stopped { @is_stopped }
@@ -246,11 +250,25 @@ pub fn Lift.add_riders(edit self, station: Station, count: Crowd) {
   @queues[Int(station)] += count
 }
 
-pub fn Lift.request_capacity(edit self, capacity: Capacity) { @requested = capacity }
+pub fn Lift.request_capacity(edit self, capacity: Capacity) {
+  claim @requested == capacity
 
-pub fn Lift.set_wind(edit self, wind: Wind) { @wind = wind }
+  @requested = capacity
+}
 
-pub fn Lift.set_grip(edit self, index: CabinIndex, grip: Grip) { @cabins[index].grip = grip }
+pub fn Lift.set_wind(edit self, wind: Wind) {
+  claim @wind == wind
+
+  @wind = wind
+}
+
+pub fn Lift.set_grip(edit self, index: CabinIndex, grip: Grip) {
+  claim every i in 0..fleet_size {
+    @cabins[i].grip == if i == index { grip } else { old @cabins[i].grip }
+  }
+
+  @cabins[index].grip = grip
+}
 
 pub fn Lift.repair(edit self, index: CabinIndex) {
   // Any garaged cabin can be repaired, and no other cabin is touched.
@@ -268,9 +286,17 @@ pub fn Lift.repair(edit self, index: CabinIndex) {
   @cabins[index].is_faulty = false
 }
 
-pub fn Lift.stop(edit self) { @is_stopped = true }
+pub fn Lift.stop(edit self) {
+  claim @is_stopped
 
-pub fn Lift.start(edit self) { @is_stopped = false }
+  @is_stopped = true
+}
+
+pub fn Lift.start(edit self) {
+  claim not @is_stopped
+
+  @is_stopped = false
+}
 
 pub fn Lift.advance(edit self, seconds: Int) {
   // Nothing moves on a stopped lift, and time alone doesn't start it.
