@@ -6,6 +6,7 @@ import cli
 import net
 import tasks
 import server/listener
+import ./lift { Lift }
 import ./state { Shared }
 import ./talk
 
@@ -13,6 +14,15 @@ data Options is cli.Cli {
   listen: net.Address,  // where clients connect
   manual_clock: Bool,   // time passes only by the advance command
 }
+
+// Apart from the passing of time, only a client's command changes the lift.
+claim never uses Lift.request_capacity except [talk.run]
+claim never uses Lift.set_wind except [talk.run]
+claim never uses Lift.add_riders except [talk.run]
+claim never uses Lift.set_grip except [talk.run]
+claim never uses Lift.repair except [talk.run]
+claim never uses Lift.stop except [talk.run]
+claim never uses Lift.start except [talk.run]
 
 // The exit code is 2 for a bad option, and 1 for any other failure.
 fn main() {

@@ -34,9 +34,30 @@ pub fn handle_connection(edit connection: listener.Connection) {
 }
 
 fn run(request: Command) -> Text {
-  // The lift's claims let these two undo a fault, so only their own commands may call them.
+  // Each change is made only for its own command, and with that command's numbers.
+  claim before Lift.request_capacity(_, riders) { request == :capacity(riders) }
+  claim before Lift.advance(_, seconds) { request is :advance(asked) and asked == seconds }
+  claim before Lift.set_wind(_, speed) { request == :wind(speed) }
+  claim before Lift.add_riders(_, station, count) { request == :riders(station, count) }
+  claim before Lift.set_grip(_, index, grip) { request == :grip(index, grip) }
   claim before Lift.repair(_, index) { request == :repair(index) }
+  claim before Lift.stop(_) { request is :stop }
   claim before Lift.start(_) { request is :start }
+
+  // No change gets an ok without reaching the lift.
+  claim if succeeds {
+    match request {
+      :poll | :status => true
+      :capacity(_) => Lift.request_capacity called
+      :advance(_) => Lift.advance called
+      :wind(_) => Lift.set_wind called
+      :riders(_, _) => Lift.add_riders called
+      :grip(_, _) => Lift.set_grip called
+      :repair(_) => Lift.repair called
+      :stop => Lift.stop called
+      :start => Lift.start called
+    }
+  }
 
   match request {
     :poll => return shared_state.read(Shared, lift => report.poll(lift))
