@@ -93,7 +93,7 @@ Proved of the simulated lift, for any sequence of commands (src/lift.stet, with 
 - **Garages.** A cabin in a garage never has a rider.
 - **Leaving a cabin.** Riders stay in their cabin until the end of the far station's arrival platform. The only other way off is from a cabin that's held at the grip test where they boarded, one a second at most.
 - **Empty.** The riders in the cabins number those who boarded less those who alighted, and the lift counts as empty exactly when that's none. Nobody boards from a gale up, or at a capacity of 0.
-- **`clear_in`.** Everyone on board is off in that time, and the last of them at that very second, while others go on boarding. That's so as long as the wind stays the same and below 90, the lift is started, and no stop or failed grip follows. Other commands may come meanwhile.
+- **`clear_in`.** Everyone on board is off in that time, and the last of them at that very second, while others go on boarding. That's so as long as the lift is started, a storm eases to a gale at once, any other wind stays in its row of the table, and no stop or failed grip follows. Other commands may come meanwhile.
 
 The proofs are about the lift's methods, and take the dimensions and the 80% from the code's constants. Of the protocol, they only show that a repair or a start needs its own command (src/talk.stet).
 
@@ -102,7 +102,7 @@ Only tested:
 - That the lift carries the capacity asked for, and the limits on evening out. All 3,721 changes from one fleet to another are tried at the end of the first lap, and a sample at other moments. The two hours are tried on bunches and after random days.
 - That waiting riders do board, that the queues account for them, and which cabins are fed in or put away.
 - That no cabin touches one that's held at the grip test.
-- That a held cabin is emptied in a storm, and that `clear_in` holds once a storm eases.
+- That a held cabin is emptied in a storm.
 - The real-time clock, clients that act at once, the limits on a line and on silence, and the longest queues on the built server.
 
 `server_full` isn't tested. Overflow in the odometer and the counters is checked at run time.

@@ -259,6 +259,11 @@ pub fn Lift.request_capacity(edit self, capacity: Capacity) {
 pub fn Lift.set_wind(edit self, wind: Wind) {
   claim @wind == wind
 
+  // A forecast still holds if the rope keeps its speed, or if a storm eases to a gale.
+  claim if speed_in(wind) == speed_in(old @wind) or min(wind, old @wind) >= 70 {
+    every i in 0..fleet_size { seconds_left(self, i) == seconds_left(old self, i) }
+  }
+
   @wind = wind
 }
 
@@ -319,6 +324,15 @@ pub fn Lift.advance(edit self, seconds: Int) {
     every i in 0..fleet_size {
       if 0 <= seconds <= seconds_left(old self, i) {
         (@cabins[i].riders == 0) == (seconds == seconds_left(old self, i))
+      }
+    }
+  }
+
+  // It makes no difference how that time is split between calls.
+  claim if not @is_stopped and old @wind < 90 {
+    every i in 0..fleet_size {
+      if 0 <= seconds <= seconds_left(old self, i) {
+        seconds_left(self, i) == seconds_left(old self, i) - seconds
       }
     }
   }
