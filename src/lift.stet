@@ -177,6 +177,13 @@ spec fn stays_out_of_service(was: Cabin, now: Cabin) -> Bool {
   }
 }
 
+// A cabin only leaves the departure platform by its grip test, which it passes at 80 percent.
+spec fn takes_its_test(was: Cabin, now: Cabin, rope: Int) -> Bool {
+  :departing(_, launch) = was.place else return true
+  if rope < launch { return now.place == was.place }
+  if was.grip >= 80 { now.place is :on_rope(mark) and mark == launch } else { now.place is :held }
+}
+
 spec fn launch_mark(cabin: Cabin) -> Int? {
   match cabin.place {
     :departing(_, mark) | :on_rope(mark) => mark
@@ -412,6 +419,7 @@ fn Lift.move_one_meter(edit self) {
   claim @rope == old @rope + 1
   claim if @wind >= 70 or @requested == 0 { @boarded == old @boarded }
   claim every i in 0..fleet_size { turns_around(old @cabins[i], @cabins[i], @rope) }
+  claim every i in 0..fleet_size { takes_its_test(old @cabins[i], @cabins[i], @rope) }
 
   // The odometer moves last, so that no cabin is ever past the end of its place.
   for index in 0..fleet_size {
@@ -419,6 +427,8 @@ fn Lift.move_one_meter(edit self) {
     invariant every i in 0..index {
       is_in_place(@cabins[i], @rope + 1) and turns_around(old @cabins[i], @cabins[i], @rope + 1)
     }
+
+    invariant every i in 0..index { takes_its_test(old @cabins[i], @cabins[i], @rope + 1) }
 
     // The others are untouched.
     invariant every i in index..fleet_size { @cabins[i] == old @cabins[i] }
@@ -428,6 +438,7 @@ fn Lift.move_one_meter(edit self) {
 
   for station in Station.all {
     invariant every i in 0..fleet_size { turns_around(old @cabins[i], @cabins[i], @rope + 1) }
+    invariant every i in 0..fleet_size { takes_its_test(old @cabins[i], @cabins[i], @rope + 1) }
 
     @feed_from_garage(station)
   }
@@ -448,6 +459,12 @@ fn Lift.move_cabin(edit self, index: CabinIndex) {
       @cabins[index].place is :held and @cabins[index].is_faulty and @is_stopped
     }
   }
+
+  // The loop over the cabins needs only these, which keeps its proof short.
+  claim takes_its_test(old @cabins[index], @cabins[index], @rope + 1)
+  claim turns_around(old @cabins[index], @cabins[index], @rope + 1)
+  claim is_in_place(@cabins[index], @rope + 1)
+  claim every i in 0..fleet_size { i == index or @cabins[i] == old @cabins[i] }
 
   match @cabins[index].place {
     :garaged | :held => {}
@@ -510,6 +527,10 @@ fn Lift.should_take_out(self, station: Station) -> Bool {
 }
 
 fn Lift.feed_from_garage(edit self, station: Station) {
+  claim every i in 0..fleet_size {
+    old @cabins[i].place is :garaged or @cabins[i] == old @cabins[i]
+  }
+
   if @in_service() >= @wanted() or not @is_switch_clear(station) { return }
   if not @pace(station).has_room(@next_arrival(station)) { return }
   index = @cabins.find_where(cabin => cabin.is_spare_at(station)) else return
