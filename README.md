@@ -103,6 +103,6 @@ Only tested:
 - That waiting riders do board, that the queues account for them, and which cabins are fed in or put away.
 - That no cabin touches one that's held at the grip test.
 - That a held cabin is emptied in a storm.
-- The real-time clock, clients that act at once, the limits on a line and on silence, and the longest queues on the built server.
+- The real-time clock, clients that act at once, the limits on a line and on silence, and on the built server, the longest queues and `server_full`.
 
-`server_full` isn't tested. Overflow in the odometer and the counters is checked at run time.
+Overflow in the odometer and the counters is checked at run time.

@@ -63,21 +63,52 @@ fn poll_from_many_clients(port: net.Port) {
   }
 }
 
-fn main() {
+// The server has files for fewer than 64 clients. One more is turned away, and the others carry on.
+fn fill_the_server(port: net.Port) {
+  var clients = List<Client>()
+  loop {
+    if clients.size == 64 { panic("the server is never full") }
+    var client = Client(port)
+    reply = client.ask("capacity {clients.size + 1}")
+    if reply == "error server_full" {
+      if client.socket.next_line(edit client.lines) { panic("a full server kept the connection") }
+      break
+    }
+
+    if reply != "ok" { panic("a client was told {reply}") }
+    clients.push(client)
+  }
+
+  if clients.is_empty() { panic("the server is always full") }
+  admitted = clients.size
+  for edit client in clients { client.expect_status(" requested={admitted} ") }
+}
+
+fn with_server<E>(limits: List<exec.ResourceLimit>, check: fn(net.Port) fails E) {
   program = Env.get("PROGRAM") else panic("PROGRAM isn't set")
   port = settings.port("PORT") else panic("PORT isn't set")
   command = exec.any_program(program, ["--listen", "127.0.0.1:{port}"])
-  :started(server) = exec.start(command, exec.Start { output: :pipe, error: :inherit })
+  :started(server) = exec.start(command, exec.Start { output: :pipe, error: :inherit, limits })
     else panic("the server didn't start")
   if Exec.stream(server, :output)?.next() is none { panic("the server didn't start") }
 
-  check_the_clock(port)
-  carry_the_longest_queues(port)
-  poll_from_many_clients(port)
+  check(port)
 
   // On Windows, :term is a kill.
   stopped = exec.stop(server, :term, 10s)
   if stopped is not :exited(0) and Process.system() is not :windows {
     panic("the server didn't stop cleanly")
+  }
+}
+
+fn main() {
+  with_server([], port => {
+    check_the_clock(port)
+    carry_the_longest_queues(port)
+    poll_from_many_clients(port)
+  })
+
+  if Process.system() is not :windows {
+    with_server([exec.ResourceLimit { resource: :files, soft: 64, hard: 64 }], fill_the_server)
   }
 }
