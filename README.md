@@ -45,11 +45,11 @@ A cabin that fails is marked faulty and held, and the lift stops. After `start`,
 | 90 and up | 0 | closed |
 
 ## The protocol
-Each command is one line of at most 256 bytes. Apart from `status` and `poll`, the reply is `ok` or `error CODE`.
+Each command is one line of at most 256 bytes, and isn't run until its newline arrives. Apart from `status` and `poll`, the reply is `ok` or `error CODE`.
 
 | Command | Does |
 |-|-|
-| `capacity N` | Asks for 0 to 2880 riders an hour each way. Each cabin carries 48. 0 closes the lift |
+| `capacity N` | Asks for 0 to 2880 riders an hour each way. Each cabin counts for 48. 0 closes the lift |
 | `stop`, `start` | Stops the lift, or lets it run again after a stop or a failed grip |
 | `repair ID` | Gives a garaged cabin (1 to 64) a new grip, and clears its mark |
 | `status` | Replies with the `lift` line |
@@ -65,8 +65,9 @@ The errors `out_of_range`, `queue_full` and `not_in_garage` change nothing. `bad
 |-|-|
 | `time` | Simulated seconds since the start |
 | `state` | `running`, `stopped`, `grip_fault` (waiting for `start`), `recovering` or `wind_hold` |
-| `requested`, `capacity` | Riders an hour: asked for, and what the cabins in service carry at the present `speed` |
+| `requested`, `capacity` | Riders an hour: asked for, and what the cabins in service count for at the present `speed`. Evenly spaced, they may carry up to 2% more, since gaps are rounded down to whole meters |
 | `cabins`, `wanted` | How many are out of the garages, and how many should be |
+| `boarding` | Whether the lift is open. It stays `yes` during a stop, though nobody boards until the rope moves |
 | `boarded`, `alighted`, `aboard` | Riders who have got on, have got off, and are still on |
 | `empty` | Whether everyone who boarded has left |
 | `clear_in` | Seconds until everyone now on board is off, if the wind holds and no other grip fails. It supposes that a stopped lift is started now, and that a wind of 90 or more drops just below that now |

@@ -105,6 +105,25 @@ test "with queues at both ends, the lift carries the capacity that was asked for
   }
 }
 
+// Gaps are rounded down to whole meters, so 59 cabins run 50 m apart, as 60 do.
+test "each cabin of any fleet carries 48 riders an hour, or up to 2 percent more" {
+  cabins = each(1..=60)
+  var lift = running_with(cabins)
+  lift.add_riders(:valley, 50_000)
+  for _ in 0..10 { lift.advance(3600) }
+  expect 480 * cabins <= lift.boarded <= 480 * cabins * 102 / 100
+}
+
+test "riders who boarded just before a gale are still taken to the far station" {
+  var lift = Lift.new()
+  lift.add_riders(:valley, 8)
+  lift.request_capacity(48)
+  while lift.is_empty() { lift.advance(1) }
+  lift.set_wind(89)
+  lift.advance(100)
+  expect lift.cabins[0].place is :on_rope(_) and lift.cabins[0].riders == 8
+}
+
 test "riders on a lift that's closing are carried to the far station first" {
   var lift = running_with(60)
   lift.add_riders(:mountain, 3)
