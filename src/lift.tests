@@ -52,8 +52,8 @@ test "a change at any moment of a lap settles" (from: CabinCount, to: CabinCount
   expect_change_to_settle(from, to, wait % 600)
 }
 
-// This is the slowest case that a search found. The cabins leave the garage 50 m apart, and each
-// half lap can only close the hole behind them by 100 m.
+// The cabins leave the garage 50 m apart, and each half lap can only close the hole behind them by
+// 100 m.
 test "cabins that all left the garage in one bunch spread out within two hours" {
   cabins = each(2..=16)
   var lift = Lift.new()
@@ -90,6 +90,23 @@ test "a bunch that's left of a line that was filled in spreads out within two ho
   for index in 0..64 { lift.set_grip(index, 100) }
   lift.request_capacity(9 * 48)
   expect_to_settle(edit lift, 9, within: 7200)
+}
+
+// A line is filled in, and then one cabin after another fails until about eight are left.
+test "what's left of any line after a run of failed grips spreads out within two hours" (
+  from: CabinCount,
+  wait: u16,
+  first: CabinIndex,
+) {
+  var lift = running_with(from)
+  lift.request_capacity(2880)
+  lift.advance(wait % 1200)
+  for offset in 8..64 { lift.set_grip((first + offset) % 64, 0) }
+  lift.run_through_faults(600)
+
+  for index in 0..64 { lift.set_grip(index, 100) }
+  sound = lift.cabins.count(cabin => not cabin.is_faulty)
+  expect_to_settle(edit lift, sound, within: 7200)
 }
 
 test "with queues at both ends, the lift carries the capacity that was asked for" {
