@@ -89,18 +89,18 @@ Stations can only close a hole by 100 m in each half lap. The slowest case that 
 Proved of the simulated lift, for any sequence of commands (src/lift.stet, with terms from src/ride.stet and src/traffic.stet):
 - **Grips.** A cabin with a weak grip is never launched. One that comes to its test is held, is marked faulty and stops the lift, and a sound one is launched. The rope doesn't move while a cabin is held.
 - **Marks.** Only `repair` clears a faulty mark, and only on the garaged cabin that it names. Until then, the cabin is held or garaged in the station where it failed.
-- **Stops.** Only `stop` or a failed grip stops the lift, and only `start` undoes that. Unless it's stopped or a cabin is held, the rope moves at the speed in the table of winds, whatever the capacity.
-- **Spacing.** Two cabins on the same line are never closer than the minimum spacing, or even than the 50 m of a full line. Cabins on the platforms never touch.
+- **Stops.** `stop` and a failed grip stop the lift, and nothing else does. Only `start` undoes that. Unless it's stopped or a cabin is held, the rope moves at the speed in the table of winds, whatever the capacity.
+- **Spacing.** Two cabins on the same line are never closer than 50 m, which is a full line's gap and 10 m over the minimum spacing. Cabins on the platforms never touch.
 - **Garages.** A cabin in a garage never has a rider.
 - **Leaving a cabin.** Riders stay in their cabin until the end of the far station's arrival platform. The only other way off is from a cabin that's held at the grip test where they boarded, one a second at most.
 - **Empty.** The riders in the cabins number those who boarded less those who alighted, and the lift counts as empty exactly when that's none. Nobody boards from a gale up, or at a capacity of 0.
 - **`clear_in`.** Everyone on board is off in that time, and the last of them at that very second, while others go on boarding. That's so as long as the lift is started, a storm eases to a gale at once, any other wind stays in its row of the table, and no stop or failed grip follows. Other commands may come meanwhile.
 
-The proofs are about the lift's methods, and take the dimensions and the 80% from the code's constants. Of the protocol, they only show that a repair or a start needs its own command (src/talk.stet).
+The proofs are about the lift's methods, and take most of its dimensions from the code's constants. Of the protocol, they only show that a command, once it's been read, calls its own method with its own numbers, and that nothing else calls those methods but the clock, which advances time (src/talk.stet and src/main.stet).
 
 Only tested:
 - Reading commands and writing replies, including each cabin's `at` and the `state`. Random days check the rules on grips, spacing, garages, riders and `clear_in` again from the replies alone, with the numbers on this page.
-- That the lift carries the capacity asked for, and the limits on evening out. All 3,721 changes from one fleet to another are tried at the end of the first lap, and a sample at other moments. The two hours are tried on bunches and after random days.
+- That the lift carries the capacity asked for, and the limits on evening out. All 3,721 changes from one fleet to another are tried at the end of the first lap, and a sample at other moments. The two hours are tried on bunches, after runs of failed grips and after random days.
 - That waiting riders do board, that the queues account for them, and which cabins are fed in or put away.
 - That no cabin touches one that's held at the grip test.
 - That a held cabin is emptied in a storm.
