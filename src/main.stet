@@ -16,6 +16,7 @@ data Options is cli.Cli {
 }
 
 // Apart from the passing of time, only a client's command changes the lift.
+claim never uses Lift.advance except [talk.run, state.run_in_real_time]
 claim never uses Lift.request_capacity except [talk.run]
 claim never uses Lift.set_wind except [talk.run]
 claim never uses Lift.add_riders except [talk.run]
