@@ -51,7 +51,7 @@ Each command is one line of at most 256 bytes, and isn't run until its newline a
 |-|-|
 | `capacity N` | Asks for 0 to 2880 riders an hour each way. Each cabin counts for 48. 0 closes the lift |
 | `stop`, `start` | Stops the lift, or lets it run again after a stop or a failed grip |
-| `repair ID` | Gives a garaged cabin (1 to 64) a new grip, and clears its mark |
+| `repair ID` | Gives a garaged cabin (1 to 64) a new grip, and clears its faulty mark and its reading |
 | `status` | Replies with the `lift` line |
 | `poll` | Replies with the `lift` line, a `cabin` line for each cabin, and `end` |
 | `wind KMH` | Sets the wind, 0 to 300 |
@@ -73,6 +73,7 @@ The errors `out_of_range`, `queue_full` and `not_in_garage` change nothing. `bad
 | `clear_in` | Seconds until everyone now on board is off, if the wind holds and no other grip fails. It supposes that a stopped lift is started now, and that a wind of 90 or more drops just below that now |
 | `place` | `uphill`, `downhill`, or a station's name with `_arrival`, `_garage`, `_departure` or `_grip_test` |
 | `at` | Meters from the start of that place |
+| `tested` | The cabin's reading: the force that its latest test found, or `none` if it's new or repaired |
 
 ## How long gaps take to even out
 A gap runs from one launch to the next. These are the limits, in a calm with no stops, for the lift to have the cabins it wants and launch them evenly. A slower rope takes longer in proportion.

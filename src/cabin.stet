@@ -31,6 +31,7 @@ pub data Cabin {
   place: Place = :garaged,
   riders: Riders = 0,
   grip: Grip = 100,         // The lift only learns this when it tests the grip.
+  reading: Grip? = none,    // what its latest test found, unless it's been repaired since
   is_faulty: Bool = false,  // It failed a test, and hasn't been repaired since.
 }
 

@@ -287,7 +287,7 @@ pub fn Lift.repair(edit self, index: CabinIndex) {
   claim fails == (old @cabins[index].place is not :garaged)
   claim every i in 0..fleet_size {
     if succeeds and i == index {
-      @cabins[i] == Cabin { ..old @cabins[i], grip: 100, is_faulty: false }
+      @cabins[i] == Cabin { ..old @cabins[i], grip: 100, reading: none, is_faulty: false }
     } else {
       @cabins[i] == old @cabins[i]
     }
@@ -295,6 +295,7 @@ pub fn Lift.repair(edit self, index: CabinIndex) {
 
   if @cabins[index].place is not :garaged { fail Refusal.not_in_garage }
   @cabins[index].grip = 100
+  @cabins[index].reading = none
   @cabins[index].is_faulty = false
 }
 
@@ -492,6 +493,7 @@ fn Lift.test_and_launch(edit self, index: CabinIndex) {
 
   now = @next_mark()
   edit cabin = @cabins[index]
+  cabin.reading = cabin.grip
   if cabin.grip >= min_grip {
     cabin.place = :on_rope(now)
   } else {

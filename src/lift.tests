@@ -209,14 +209,15 @@ test "a grip that weakens on the way up is garaged at the top, and a spare takes
 
   lift.set_grip(0, 10)
   lift.advance(600)
-  expect lift.cabins[0] == Cabin { station: :mountain, place: :held, grip: 10, is_faulty: true }
+  expect lift.cabins[0]
+    == Cabin { station: :mountain, place: :held, grip: 10, reading: 10, is_faulty: true }
 
-  // It has failed, so a better reading isn't enough to put it back in service.
+  // It has failed, so a better force isn't enough to put it back in service.
   lift.set_grip(0, 100)
   lift.start()
   lift.advance(100)
   expect_to_settle(edit lift, 30, within: 3500)
-  expect lift.cabins[0] == Cabin { station: :mountain, is_faulty: true }
+  expect lift.cabins[0] == Cabin { station: :mountain, reading: 10, is_faulty: true }
 }
 
 test "when the spares run out, the sound cabins share the loop until the others are repaired" {

@@ -10,7 +10,8 @@ pub fn poll(lift: Lift) -> Text {
   for index, cabin in lift.cabins {
     reply.add("cabin id={index + 1} place={place_name(cabin)}")
     reply.add(" at={meters(position_cm(cabin, lift.rope))}")
-    reply.add(" riders={cabin.riders} faulty={yes_or_no(cabin.is_faulty)}\n")
+    reply.add(" riders={cabin.riders} faulty={yes_or_no(cabin.is_faulty)}")
+    reply.add(" tested={number_or_none(cabin.reading)}\n")
   }
 
   reply + "end"
@@ -84,6 +85,10 @@ spec fn station_cm(cabin: Cabin, rope: Int) -> Int {
 }
 
 fn meters(cm: Int) -> Text { "{cm / 100}.{(cm % 100).zero_pad(2)}" }
+
+fn number_or_none(number: Int?) -> Text {
+  if number is some(value) { "{value}" } else { "none" }
+}
 
 fn yes_or_no(answer: Bool) -> Str {
   if answer { "yes" } else { "no" }
