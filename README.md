@@ -37,6 +37,8 @@ It has 64 cabins, each 2 m long with 8 seats, and a `valley` and a `mountain` st
 
 A cabin that fails is marked faulty and held, and the lift stops. After `start`, its riders step off, one a second, and queue again. Then it goes to the garage, the rope moves, and a spare is fed in.
 
+Nobody boards a cabin that's been withdrawn. It carries on to the next switch, where its riders step off as usual, and stays in that garage until it's restored. If it's already on a departure platform, it takes its test and is garaged at the far station. Once it's garaged, a spare is fed into the first gap that has room.
+
 | Wind, km/h | Rope, m/s | Boarding |
 |-|-|-|
 | 0 to 49 | 5 | open |
@@ -52,6 +54,8 @@ Each command is one line of at most 256 bytes, and isn't run until its newline a
 | `capacity N` | Asks for 0 to 2880 riders an hour each way. Each cabin counts for 48. 0 closes the lift |
 | `stop`, `start` | Stops the lift, or lets it run again after a stop or a failed grip |
 | `repair ID` | Gives a garaged cabin (1 to 64) a new grip, and clears its faulty mark and its reading |
+| `withdraw ID` | Takes a cabin out of service without stopping the lift, wherever it is |
+| `restore ID` | Ends a cabin's withdrawal. Nothing else does, not even `repair` |
 | `status` | Replies with the `lift` line |
 | `poll` | Replies with the `lift` line, a `cabin` line for each cabin, and `end` |
 | `wind KMH` | Sets the wind, 0 to 300 |
@@ -59,18 +63,19 @@ Each command is one line of at most 256 bytes, and isn't run until its newline a
 | `grip ID PERCENT` | Sets a grip's force, 0 to 100. The lift finds out at its next test |
 | `advance SECONDS` | Runs 0 to 3600 seconds at once |
 
-The errors `out_of_range`, `queue_full` and `not_in_garage` change nothing. `bad_command`, `line_too_long` and `server_full` close the connection, as does a minute's silence.
+The errors `out_of_range`, `queue_full`, `not_in_garage` and `needs_repair` (for restoring a faulty cabin) change nothing. `bad_command`, `line_too_long` and `server_full` close the connection, as does a minute's silence.
 
 | Field | Means |
 |-|-|
 | `time` | Simulated seconds since the start |
 | `state` | `running`, `stopped`, `grip_fault` (waiting for `start`), `recovering` or `wind_hold` |
-| `requested`, `capacity` | Riders an hour: asked for, and what the cabins in service count for at the present `speed`. Evenly spaced, they may carry up to 2% more, since gaps are rounded down to whole meters |
-| `cabins`, `wanted` | How many are out of the garages, and how many should be |
+| `requested`, `capacity` | Riders an hour: asked for, and what the cabins that are out and not withdrawn count for at the present `speed`. Evenly spaced, they may carry up to 2% more, since gaps are rounded down to whole meters |
+| `cabins`, `wanted` | How many are out of the garages, and how many should be, which is no more than are neither faulty nor withdrawn |
 | `boarding` | Whether the lift is open. It stays `yes` during a stop, though nobody boards until the rope moves |
 | `boarded`, `alighted`, `aboard` | Riders who have got on, have got off, and are still on |
 | `empty` | Whether everyone who boarded has left |
 | `clear_in` | Seconds until everyone now on board is off, if the wind holds and no other grip fails. It supposes that a stopped lift is started now, and that a wind of 90 or more drops just below that now |
+| `withdrawn` | In the `lift` line, how many cabins are withdrawn, garaged ones too. In a `cabin` line, whether this one is |
 | `place` | `uphill`, `downhill`, or a station's name with `_arrival`, `_garage`, `_departure` or `_grip_test` |
 | `at` | Meters from the start of that place |
 | `tested` | The cabin's reading: the force that its latest test found, or `none` if it's new or repaired |

@@ -30,9 +30,10 @@ pub data Cabin {
   station: Station = :valley,  // On the rope, this is the station that it left.
   place: Place = :garaged,
   riders: Riders = 0,
-  grip: Grip = 100,         // The lift only learns this when it tests the grip.
-  reading: Grip? = none,    // what its latest test found, unless it's been repaired since
-  is_faulty: Bool = false,  // It failed a test, and hasn't been repaired since.
+  grip: Grip = 100,            // The lift only learns this when it tests the grip.
+  reading: Grip? = none,       // what its latest test found, unless it's been repaired since
+  is_faulty: Bool = false,     // It failed a test, and hasn't been repaired since.
+  is_withdrawn: Bool = false,  // It's to be garaged, and kept there until it's restored.
 }
 
 // The mark at which the cabin's riders step off, or none if it isn't taking anyone anywhere.
@@ -46,6 +47,8 @@ pub fn Cabin.ride_ends_at(self) -> Int? {
   }
 }
 
+pub fn Cabin.is_available(self) -> Bool { not @is_faulty and not @is_withdrawn }
+
 pub fn Cabin.is_spare_at(self, station: Station) -> Bool {
-  @station == station and @place is :garaged and not @is_faulty
+  @station == station and @place is :garaged and @is_available()
 }

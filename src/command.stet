@@ -16,6 +16,8 @@ pub type Command =
   | wind(Wind)
   | grip(CabinIndex, Grip)
   | repair(CabinIndex)
+  | withdraw(CabinIndex)
+  | restore(CabinIndex)
   | stop
   | start
 
@@ -37,6 +39,8 @@ pub fn parse(line: [u8]) -> Command {
       :grip(cabin_index(id), Grip.of(number(force)) else fail ParseError.out_of_range)
     }
     ["repair", id] => :repair(cabin_index(id))
+    ["withdraw", id] => :withdraw(cabin_index(id))
+    ["restore", id] => :restore(cabin_index(id))
     ["stop"] => :stop
     ["start"] => :start
     else => fail ParseError.bad_command
@@ -78,3 +82,6 @@ expect parse("grip 1 101") fails :out_of_range
 expect parse("repair 64") == :repair(63)
 expect parse("repair 0") fails :out_of_range
 expect parse("repair 65") fails :out_of_range
+expect parse("withdraw 1") == :withdraw(0)
+expect parse("restore 64") == :restore(63)
+expect parse("restore") fails :bad_command

@@ -17,7 +17,7 @@ import ./wind { Wind, weather }
 pub const max_queue = 1_000_000
 
 pub type Crowd = Int where 0 <= it <= max_queue
-pub type Refusal = queue_full | not_in_garage
+pub type Refusal = queue_full | not_in_garage | needs_repair
 pub type Motion = running | stopped | grip_fault | recovering | wind_hold
 
 pub type Lift {
@@ -203,10 +203,17 @@ pub fn Lift.new() -> Lift { Lift {} }
 
 pub fn Lift.in_service(self) -> Int { @cabins.count(cabin => cabin.place is not :garaged) }
 
+// How many cabins are out of the garages and not withdrawn.
+pub fn Lift.carrying(self) -> Int {
+  @cabins.count(cabin => cabin.place is not :garaged and not cabin.is_withdrawn)
+}
+
+pub fn Lift.withdrawn(self) -> Int { @cabins.count(cabin => cabin.is_withdrawn) }
+
 // How many cabins the stations are working toward.
 pub fn Lift.wanted(self) -> Int {
   if not weather(@wind).is_open { return 0 }
-  min(pacing.cabins_for(@requested), @cabins.count(cabin => not cabin.is_faulty))
+  min(pacing.cabins_for(@requested), @cabins.count(cabin => cabin.is_available()))
 }
 
 pub fn Lift.motion(self) -> Motion {
@@ -297,6 +304,13 @@ pub fn Lift.repair(edit self, index: CabinIndex) {
   @cabins[index].grip = 100
   @cabins[index].reading = none
   @cabins[index].is_faulty = false
+}
+
+pub fn Lift.withdraw(edit self, index: CabinIndex) { @cabins[index].is_withdrawn = true }
+
+pub fn Lift.restore(edit self, index: CabinIndex) {
+  if @cabins[index].is_faulty { fail Refusal.needs_repair }
+  @cabins[index].is_withdrawn = false
 }
 
 pub fn Lift.stop(edit self) {
@@ -471,11 +485,15 @@ fn Lift.move_cabin(edit self, index: CabinIndex) {
     :garaged | :held => {}
     :arriving(switch_at) => if @next_mark() == switch_at { @pass_switch(index) }
     :departing(_, launch_at) => {
-      if @next_mark() == launch_at - boarding_lead and @is_boarding() { @board(index) }
+      if @next_mark() == launch_at - boarding_lead and @may_board(index) { @board(index) }
       if @next_mark() == launch_at { @test_and_launch(index) }
     }
     :on_rope(launched_at) => if @next_mark() == launched_at + line_length { @unclamp(index) }
   }
+}
+
+fn Lift.may_board(self, index: CabinIndex) -> Bool {
+  @is_boarding() and not @cabins[index].is_withdrawn
 }
 
 fn Lift.board(edit self, index: CabinIndex) {
@@ -517,7 +535,7 @@ fn Lift.pass_switch(edit self, index: CabinIndex) {
 
   @alighted += @cabins[index].riders
   @cabins[index].riders = 0
-  if @should_take_out(@cabins[index].station) {
+  if @cabins[index].is_withdrawn or @should_take_out(@cabins[index].station) {
     @cabins[index].place = :garaged
   } else {
     @book_launch(index)
@@ -525,7 +543,7 @@ fn Lift.pass_switch(edit self, index: CabinIndex) {
 }
 
 fn Lift.should_take_out(self, station: Station) -> Bool {
-  @wanted() == 0 or (@in_service() > @wanted() and @pace(station).is_early())
+  @wanted() == 0 or (@carrying() > @wanted() and @pace(station).is_early())
 }
 
 fn Lift.feed_from_garage(edit self, station: Station) {
@@ -533,6 +551,7 @@ fn Lift.feed_from_garage(edit self, station: Station) {
     old @cabins[i].place is :garaged or @cabins[i] == old @cabins[i]
   }
 
+  // A withdrawn cabin keeps its place in the line, so it isn't replaced until it's garaged.
   if @in_service() >= @wanted() or not @is_switch_clear(station) { return }
   if not @pace(station).has_room(@next_arrival(station)) { return }
   index = @cabins.find_where(cabin => cabin.is_spare_at(station)) else return
@@ -577,7 +596,8 @@ fn Lift.is_switch_clear(self, station: Station) -> Bool {
 }
 
 // The mark at which the next cabin reaches this station's switch. One that's still on the rope is
-// left out, as it's too far away to compete for a launch.
+// left out, as it's too far away to compete for a launch. A withdrawn one counts, since it may yet
+// be restored.
 fn Lift.next_arrival(self, station: Station) -> Int? {
   marks = @cabins.filter_map(cabin => {
     if cabin.station == station and cabin.place is :arriving(switch_at) { switch_at } else { none }

@@ -19,10 +19,10 @@ fn cabin_line(id: Int) -> Text { send("poller", "poll\n").lines()[id] }
 
 test "a new lift has every cabin in the valley garage" with scenarios {
   with_server(() => {
-    fields = "place=valley_garage at=0.00 riders=0 faulty=no tested=none"
+    fields = "place=valley_garage at=0.00 riders=0 faulty=no tested=none withdrawn=no"
     cabins = List.filled_by(64, i => "cabin id={i + 1} {fields}\n")
     status = "lift time=0 state=running speed=5 wind=0 requested=0 capacity=0 cabins=0 wanted=0 boarding=no "
-      + "valley_queue=0 mountain_queue=0 boarded=0 alighted=0 aboard=0 empty=yes clear_in=0\n"
+      + "valley_queue=0 mountain_queue=0 boarded=0 alighted=0 aboard=0 empty=yes clear_in=0 withdrawn=0\n"
     expect send("a", "poll\n") == "{status}{cabins.join("")}end\n"
     expect send("a", "status\n") == status
   })
@@ -77,11 +77,13 @@ test "closing brings everyone off, and the status counts down to empty" with sce
   with_server(() => {
     expect send("a", "capacity 2880\nriders valley 20\nadvance 20\ncapacity 0\n")
       == "ok\n".repeat(4)
-    expect cabin_line(1).ends_with(" riders=8 faulty=no tested=none")
-    expect send("a", "status\n").ends_with("boarded=8 alighted=0 aboard=8 empty=no clear_in=271\n")
-    expect send("a", "advance 270\nstatus\n").ends_with("aboard=8 empty=no clear_in=1\n")
+    expect cabin_line(1).ends_with(" riders=8 faulty=no tested=none withdrawn=no")
+    expect send("a", "status\n")
+      .ends_with("boarded=8 alighted=0 aboard=8 empty=no clear_in=271 withdrawn=0\n")
+    expect send("a", "advance 270\nstatus\n")
+      .ends_with("aboard=8 empty=no clear_in=1 withdrawn=0\n")
     expect send("a", "advance 1\nstatus\n").ends_with(
-      "valley_queue=12 mountain_queue=0 boarded=8 alighted=8 aboard=0 empty=yes clear_in=0\n"
+      "valley_queue=12 mountain_queue=0 boarded=8 alighted=8 aboard=0 empty=yes clear_in=0 withdrawn=0\n"
     )
   })
 }
@@ -99,17 +101,18 @@ test "a failed grip stops the lift, and its cabin is emptied, garaged and repair
     expect send("a", "grip 1 79\nriders valley 3\ncapacity 48\nadvance 99\n") == "ok\n".repeat(4)
     expect send("a", "status\n").contains(" state=grip_fault speed=0 ")
     expect cabin_line(1)
-      == "cabin id=1 place=valley_grip_test at=0.00 riders=3 faulty=yes tested=79"
+      == "cabin id=1 place=valley_grip_test at=0.00 riders=3 faulty=yes tested=79 withdrawn=no"
     expect send("a", "repair 1\n") == "error not_in_garage\n"
 
     expect send("a", "start\nadvance 3\nstatus\n").contains(" state=recovering speed=0 ")
     expect cabin_line(1)
-      == "cabin id=1 place=valley_grip_test at=0.00 riders=0 faulty=yes tested=79"
+      == "cabin id=1 place=valley_grip_test at=0.00 riders=0 faulty=yes tested=79 withdrawn=no"
     expect send("a", "advance 1\nstatus\n").contains(" state=running speed=5 ")
-    expect cabin_line(1) == "cabin id=1 place=valley_garage at=0.00 riders=0 faulty=yes tested=79"
+    expect cabin_line(1)
+      == "cabin id=1 place=valley_garage at=0.00 riders=0 faulty=yes tested=79 withdrawn=no"
 
     expect send("a", "repair 1\n") == "ok\n"
-    expect cabin_line(1).ends_with(" faulty=no tested=none")
+    expect cabin_line(1).ends_with(" faulty=no tested=none withdrawn=no")
     expect send("a", "stop\nstatus\n").contains(" state=stopped speed=0 ")
     expect send("a", "wind 90\nstart\nstatus\n").contains(" state=wind_hold speed=0 ")
   })
@@ -118,11 +121,29 @@ test "a failed grip stops the lift, and its cabin is emptied, garaged and repair
 test "a cabin's reading is what its latest test found, whatever its grip is now" with scenarios {
   with_server(() => {
     expect send("a", "grip 1 93\ncapacity 48\nadvance 30\n") == "ok\n".repeat(3)
-    expect cabin_line(1).contains(" tested=none")
+    expect cabin_line(1).contains(" tested=none ")
     expect send("a", "advance 1\ngrip 1 80\n") == "ok\nok\n"
     expect cabin_line(1).contains(" place=uphill at=4.00 riders=0 faulty=no tested=93")
     expect send("a", "advance 290\n") == "ok\n"
     expect cabin_line(1).contains(" place=downhill at=4.00 riders=0 faulty=no tested=80")
+  })
+}
+
+test "withdrawals may be repeated, but must name a cabin" with scenarios {
+  with_server(() => {
+    expect send("a", "withdraw 0\nwithdraw 65\nrestore 65\n") == "error out_of_range\n".repeat(3)
+    expect send("a", "restore 3\nwithdraw 3\nwithdraw 3\n") == "ok\n".repeat(3)
+    expect send("a", "status\n").ends_with(" withdrawn=1\n")
+    expect send("a", "withdraw\n") == "error bad_command\n"
+  })
+}
+
+test "a faulty cabin can't be restored, and the connection stays open" with scenarios {
+  with_server(() => {
+    expect send("a", "grip 1 79\ncapacity 48\nadvance 99\n") == "ok\n".repeat(3)
+    before = send("a", "poll\n")
+    expect send("a", "restore 1\n") == "error needs_repair\n"
+    expect send("a", "poll\n") == before
   })
 }
 

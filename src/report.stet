@@ -11,7 +11,8 @@ pub fn poll(lift: Lift) -> Text {
     reply.add("cabin id={index + 1} place={place_name(cabin)}")
     reply.add(" at={meters(position_cm(cabin, lift.rope))}")
     reply.add(" riders={cabin.riders} faulty={yes_or_no(cabin.is_faulty)}")
-    reply.add(" tested={number_or_none(cabin.reading)}\n")
+    reply.add(" tested={number_or_none(cabin.reading)}")
+    reply.add(" withdrawn={yes_or_no(cabin.is_withdrawn)}\n")
   }
 
   reply + "end"
@@ -24,7 +25,7 @@ pub fn status(lift: Lift) -> Text {
     "speed={lift.speed()}",
     "wind={lift.wind}",
     "requested={lift.requested}",
-    "capacity={pacing.capacity_of(lift.in_service(), lift.speed())}",
+    "capacity={pacing.capacity_of(lift.carrying(), lift.speed())}",
     "cabins={lift.in_service()}",
     "wanted={lift.wanted()}",
     "boarding={yes_or_no(lift.is_boarding())}",
@@ -35,6 +36,7 @@ pub fn status(lift: Lift) -> Text {
     "aboard={lift.aboard()}",
     "empty={yes_or_no(lift.is_empty())}",
     "clear_in={lift.seconds_to_clear()}",
+    "withdrawn={lift.withdrawn()}",
   ]
 
   "lift {fields.join(" ")}"

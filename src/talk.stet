@@ -41,6 +41,8 @@ fn run(request: Command) -> Text {
   claim before Lift.add_riders(_, station, count) { request == :riders(station, count) }
   claim before Lift.set_grip(_, index, grip) { request == :grip(index, grip) }
   claim before Lift.repair(_, index) { request == :repair(index) }
+  claim before Lift.withdraw(_, index) { request == :withdraw(index) }
+  claim before Lift.restore(_, index) { request == :restore(index) }
   claim before Lift.stop(_) { request is :stop }
   claim before Lift.start(_) { request is :start }
 
@@ -54,6 +56,8 @@ fn run(request: Command) -> Text {
       :riders(_, _) => Lift.add_riders called
       :grip(_, _) => Lift.set_grip called
       :repair(_) => Lift.repair called
+      :withdraw(_) => Lift.withdraw called
+      :restore(_) => Lift.restore called
       :stop => Lift.stop called
       :start => Lift.start called
     }
@@ -70,6 +74,8 @@ fn run(request: Command) -> Text {
     }
     :grip(index, grip) => shared_state.change(Shared, (lift, _) => lift.set_grip(index, grip))
     :repair(index) => shared_state.change(Shared, (lift, _) => lift.repair(index))
+    :withdraw(index) => shared_state.change(Shared, (lift, _) => lift.withdraw(index))
+    :restore(index) => shared_state.change(Shared, (lift, _) => lift.restore(index))
     :stop => shared_state.change(Shared, (lift, _) => lift.stop())
     :start => shared_state.change(Shared, (lift, _) => lift.start())
   }

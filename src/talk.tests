@@ -263,3 +263,122 @@ test "after any day, two calm hours give even gaps at the capacity" (seed: u64, 
   _ = run_a_day(seed, commands / 4)
   expect_calm_to_settle()
 }
+
+fn order(lines: [Str]) {
+  for line in lines { expect ask(line) == "ok" }
+}
+
+fn open() { order(["capacity 48", "riders valley 20"]) }
+
+fn cabin_line(id: Int) -> Text { ask("poll").lines()[id] }
+
+// `fields` is written as in a reply, but has just the fields to check.
+fn expect_fields(line: Str, fields: Str) {
+  for pair in fields.words() {
+    name = pair.cut('=').0
+    expect "{name}={field(line, name)}" == pair
+  }
+}
+
+fn expect_lift(fields: Str) { expect_fields(ask("status"), fields) }
+
+fn expect_cabin(id: Int, fields: Str) { expect_fields(cabin_line(id), fields) }
+
+test "a cabin that's withdrawn on the rope lets its riders off, and stays withdrawn if repaired" {
+  open()
+  order(["advance 60", "withdraw 1"])
+  expect_lift("capacity=0 cabins=1 wanted=1")
+  expect ask("status").ends_with(" clear_in=231 withdrawn=1")
+  expect cabin_line(1)
+    == "cabin id=1 place=uphill at=149.00 riders=8 faulty=no tested=100 withdrawn=yes"
+  expect cabin_line(2)
+    == "cabin id=2 place=valley_garage at=0.00 riders=0 faulty=no tested=none withdrawn=no"
+
+  order(["advance 230"])
+  expect_cabin(1, "place=mountain_arrival riders=8")
+  order(["advance 1"])
+  expect_cabin(1, "place=mountain_garage riders=0")
+  expect_lift("alighted=8")
+
+  order(["repair 1"])
+  expect_cabin(1, "tested=none withdrawn=yes")
+  order(["restore 1"])
+  expect_cabin(1, "withdrawn=no")
+}
+
+test "a spare takes over a withdrawn cabin's next launch from the valley, a lap after its last" {
+  open()
+  order(["advance 60", "withdraw 1", "advance 230"])
+  expect_cabin(2, "place=valley_garage")
+  order(["advance 370"])
+  expect_cabin(2, "place=uphill at=149.00 riders=8")
+  expect_lift("capacity=48 cabins=1")
+}
+
+test "a cabin that's withdrawn before boarding is launched empty" {
+  open()
+  order(["advance 5", "withdraw 1"])
+  expect_cabin(1, "place=valley_departure")
+  order(["advance 55"])
+  expect_cabin(1, "place=uphill at=149.00 riders=0")
+  expect_lift("valley_queue=20 boarded=0 speed=5")
+}
+
+test "a cabin that's restored on the rope stays in service" {
+  open()
+  order(["advance 60", "withdraw 1"])
+  order(["restore 1", "advance 231"])
+  expect_cabin(1, "place=mountain_departure withdrawn=no")
+  expect_lift("capacity=48")
+}
+
+test "a withdrawn cabin that fails its test stops the lift, as any other does" {
+  order(["grip 1 79"])
+  open()
+  order(["advance 20", "withdraw 1"])
+  expect_cabin(1, "riders=8")
+  order(["advance 20"])
+  expect_lift("state=grip_fault")
+  expect_cabin(1, "place=valley_grip_test riders=8 faulty=yes tested=79 withdrawn=yes")
+
+  order(["start", "advance 9"])
+  expect_cabin(1, "place=valley_garage")
+  expect_lift("valley_queue=20")
+  expect ask("restore 1") fails :needs_repair
+  order(["repair 1"])
+  expect_cabin(1, "faulty=no tested=none withdrawn=yes")
+}
+
+test "withdrawn cabins stay in the garage, even if that leaves too few" {
+  for id in 1..=6 { order(["withdraw {id}"]) }
+  order(["capacity 2880", "advance 600"])
+  expect_lift("capacity=2784 cabins=58 wanted=58 withdrawn=6")
+  for id in 1..=6 {
+    expect_cabin(id, "place=valley_garage tested=none withdrawn=yes")
+  }
+}
+
+test "no other cabin is put away in a withdrawn one's place" {
+  order(["capacity 2880", "advance 600"])
+  for id in [61, 62, 63, 64, 1] { order(["withdraw {id}"]) }
+  expect_lift("capacity=2832 cabins=60 wanted=59")
+  for _ in 0..290 {
+    order(["advance 1"])
+    expect_lift("cabins=60 speed=5")
+  }
+
+  order(["advance 1"])
+  expect_cabin(1, "place=mountain_garage")
+  expect_lift("cabins=59")
+}
+
+test "withdrawing every cabin closes the lift, and its riders still get off on time" {
+  fill_the_queues()
+  order(["capacity 2880", "advance 600"])
+  before = ask("status")
+  for id in 1..=64 { order(["withdraw {id}"]) }
+  expect_lift("capacity=0 cabins=60 wanted=0 boarding=no clear_in={field(before, "clear_in")}")
+  expect_forecast_to_hold(() => {})
+  order(["advance 60"])
+  expect_lift("cabins=0 speed=5 boarded={field(before, "boarded")}")
+}
