@@ -39,6 +39,8 @@ A cabin that fails is marked faulty and held, and the lift stops. After `start`,
 
 Nobody boards a cabin that's been withdrawn. It carries on to the next switch, where its riders step off as usual, and stays in that garage until it's restored. If it's already on a departure platform, it takes its test and is garaged at the far station. Once it's garaged, a spare is fed into the first gap that has room.
 
+Each test records the force that it found as the cabin's reading. A cabin is worn while that's at least 80 and under the wear limit. It's withdrawn as soon as a test or a raised limit makes it worn, but its grip still passes.
+
 | Wind, km/h | Rope, m/s | Boarding |
 |-|-|-|
 | 0 to 49 | 5 | open |
@@ -56,6 +58,7 @@ Each command is one line of at most 256 bytes, and isn't run until its newline a
 | `repair ID` | Gives a garaged cabin (1 to 64) a new grip, and clears its faulty mark and its reading |
 | `withdraw ID` | Takes a cabin out of service without stopping the lift, wherever it is |
 | `restore ID` | Ends a cabin's withdrawal. Nothing else does, not even `repair` |
+| `wear_limit PERCENT` | Sets the reading under which a cabin is worn, 80 to 100. It begins at 80 |
 | `status` | Replies with the `lift` line |
 | `poll` | Replies with the `lift` line, a `cabin` line for each cabin, and `end` |
 | `wind KMH` | Sets the wind, 0 to 300 |
@@ -63,7 +66,7 @@ Each command is one line of at most 256 bytes, and isn't run until its newline a
 | `grip ID PERCENT` | Sets a grip's force, 0 to 100. The lift finds out at its next test |
 | `advance SECONDS` | Runs 0 to 3600 seconds at once |
 
-The errors `out_of_range`, `queue_full`, `not_in_garage` and `needs_repair` (for restoring a faulty cabin) change nothing. `bad_command`, `line_too_long` and `server_full` close the connection, as does a minute's silence.
+The errors `out_of_range`, `queue_full`, `not_in_garage` and `needs_repair` (for restoring a faulty or worn cabin) change nothing. `bad_command`, `line_too_long` and `server_full` close the connection, as does a minute's silence.
 
 | Field | Means |
 |-|-|
@@ -75,6 +78,7 @@ The errors `out_of_range`, `queue_full`, `not_in_garage` and `needs_repair` (for
 | `boarded`, `alighted`, `aboard` | Riders who have got on, have got off, and are still on |
 | `empty` | Whether everyone who boarded has left |
 | `clear_in` | Seconds until everyone now on board is off, if the wind holds and no other grip fails. It supposes that a stopped lift is started now, and that a wind of 90 or more drops just below that now |
+| `wear_limit` | As it was last set |
 | `withdrawn` | In the `lift` line, how many cabins are withdrawn, garaged ones too. In a `cabin` line, whether this one is |
 | `place` | `uphill`, `downhill`, or a station's name with `_arrival`, `_garage`, `_departure` or `_grip_test` |
 | `at` | Meters from the start of that place |

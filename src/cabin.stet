@@ -10,6 +10,9 @@ pub type Riders = Int where 0 <= it <= seats
 // Clamping force, as a percentage of a new grip's.
 pub type Grip = Int where 0 <= it <= 100
 
+// A grip that passes its test with less force than this is worn.
+pub type WearLimit = Int where min_grip <= it <= 100
+
 pub type Station = valley | mountain
 
 pub table Station.opposite(self) -> Station {
@@ -45,6 +48,14 @@ pub fn Cabin.ride_ends_at(self) -> Int? {
     :on_rope(launched_at) => launched_at + line_length + arrival_travel
     :arriving(switch_at) => switch_at
   }
+}
+
+pub fn Cabin.is_worn(self, limit: WearLimit) -> Bool {
+  @reading is some(force) and min_grip <= force < limit
+}
+
+pub fn Cabin.withdraw_if_worn(edit self, limit: WearLimit) {
+  if @is_worn(limit) { @is_withdrawn = true }
 }
 
 pub fn Cabin.is_available(self) -> Bool { not @is_faulty and not @is_withdrawn }

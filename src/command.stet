@@ -1,5 +1,5 @@
 // Reads a line of the protocol as a command.
-import ./cabin { CabinIndex, Grip, Station, fleet_size }
+import ./cabin { CabinIndex, Grip, Station, WearLimit, fleet_size }
 import ./lift { Crowd }
 import ./pacing { Capacity }
 import ./wind { Wind }
@@ -18,6 +18,7 @@ pub type Command =
   | repair(CabinIndex)
   | withdraw(CabinIndex)
   | restore(CabinIndex)
+  | wear_limit(WearLimit)
   | stop
   | start
 
@@ -41,6 +42,8 @@ pub fn parse(line: [u8]) -> Command {
     ["repair", id] => :repair(cabin_index(id))
     ["withdraw", id] => :withdraw(cabin_index(id))
     ["restore", id] => :restore(cabin_index(id))
+    ["wear_limit", force] =>
+      :wear_limit(WearLimit.of(number(force)) else fail ParseError.out_of_range)
     ["stop"] => :stop
     ["start"] => :start
     else => fail ParseError.bad_command
@@ -85,3 +88,6 @@ expect parse("repair 65") fails :out_of_range
 expect parse("withdraw 1") == :withdraw(0)
 expect parse("restore 64") == :restore(63)
 expect parse("restore") fails :bad_command
+expect parse("wear_limit 80") == :wear_limit(80)
+expect parse("wear_limit 100") == :wear_limit(100)
+expect parse("wear_limit") fails :bad_command

@@ -1,5 +1,5 @@
 // The whole lift and its rules. Nothing here reads a clock or a socket.
-import ./cabin { Cabin, CabinIndex, Grip, Station, fleet_size, min_grip }
+import ./cabin { Cabin, CabinIndex, Grip, Station, WearLimit, fleet_size, min_grip }
 import ./layout {
   arrival_travel, boarding_lead, line_length, loop_length, max_travel, min_spacing, seats,
   switch_clearance,
@@ -26,6 +26,7 @@ pub type Lift {
   pub readonly cabins: [Cabin; fleet_size] = [Cabin {}; fleet_size],
   pub readonly requested: Capacity = 0,
   pub readonly wind: Wind = 0,
+  pub readonly wear_limit: WearLimit = min_grip,
   is_stopped: Bool = false,  // by a command or a failed grip, until someone starts it
   pub readonly boarded: Int = 0,
   pub readonly alighted: Int = 0,
@@ -309,8 +310,14 @@ pub fn Lift.repair(edit self, index: CabinIndex) {
 pub fn Lift.withdraw(edit self, index: CabinIndex) { @cabins[index].is_withdrawn = true }
 
 pub fn Lift.restore(edit self, index: CabinIndex) {
-  if @cabins[index].is_faulty { fail Refusal.needs_repair }
+  cabin = @cabins[index]
+  if cabin.is_faulty or cabin.is_worn(@wear_limit) { fail Refusal.needs_repair }
   @cabins[index].is_withdrawn = false
+}
+
+pub fn Lift.set_wear_limit(edit self, limit: WearLimit) {
+  for edit cabin in @cabins { cabin.withdraw_if_worn(limit) }
+  @wear_limit = limit
 }
 
 pub fn Lift.stop(edit self) {
@@ -512,6 +519,7 @@ fn Lift.test_and_launch(edit self, index: CabinIndex) {
   now = @next_mark()
   edit cabin = @cabins[index]
   cabin.reading = cabin.grip
+  cabin.withdraw_if_worn(@wear_limit)
   if cabin.grip >= min_grip {
     cabin.place = :on_rope(now)
   } else {

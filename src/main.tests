@@ -22,7 +22,7 @@ test "a new lift has every cabin in the valley garage" with scenarios {
     fields = "place=valley_garage at=0.00 riders=0 faulty=no tested=none withdrawn=no"
     cabins = List.filled_by(64, i => "cabin id={i + 1} {fields}\n")
     status = "lift time=0 state=running speed=5 wind=0 requested=0 capacity=0 cabins=0 wanted=0 boarding=no "
-      + "valley_queue=0 mountain_queue=0 boarded=0 alighted=0 aboard=0 empty=yes clear_in=0 withdrawn=0\n"
+      + "valley_queue=0 mountain_queue=0 boarded=0 alighted=0 aboard=0 empty=yes clear_in=0 wear_limit=80 withdrawn=0\n"
     expect send("a", "poll\n") == "{status}{cabins.join("")}end\n"
     expect send("a", "status\n") == status
   })
@@ -79,11 +79,11 @@ test "closing brings everyone off, and the status counts down to empty" with sce
       == "ok\n".repeat(4)
     expect cabin_line(1).ends_with(" riders=8 faulty=no tested=none withdrawn=no")
     expect send("a", "status\n")
-      .ends_with("boarded=8 alighted=0 aboard=8 empty=no clear_in=271 withdrawn=0\n")
+      .ends_with("boarded=8 alighted=0 aboard=8 empty=no clear_in=271 wear_limit=80 withdrawn=0\n")
     expect send("a", "advance 270\nstatus\n")
-      .ends_with("aboard=8 empty=no clear_in=1 withdrawn=0\n")
+      .ends_with("aboard=8 empty=no clear_in=1 wear_limit=80 withdrawn=0\n")
     expect send("a", "advance 1\nstatus\n").ends_with(
-      "valley_queue=12 mountain_queue=0 boarded=8 alighted=8 aboard=0 empty=yes clear_in=0 withdrawn=0\n"
+      "valley_queue=12 mountain_queue=0 boarded=8 alighted=8 aboard=0 empty=yes clear_in=0 wear_limit=80 withdrawn=0\n"
     )
   })
 }
@@ -129,11 +129,12 @@ test "a cabin's reading is what its latest test found, whatever its grip is now"
   })
 }
 
-test "withdrawals may be repeated, but must name a cabin" with scenarios {
+test "withdrawals may be repeated, but cabins and wear limits have their ranges" with scenarios {
   with_server(() => {
     expect send("a", "withdraw 0\nwithdraw 65\nrestore 65\n") == "error out_of_range\n".repeat(3)
+    expect send("a", "wear_limit 79\nwear_limit 101\n") == "error out_of_range\n".repeat(2)
     expect send("a", "restore 3\nwithdraw 3\nwithdraw 3\n") == "ok\n".repeat(3)
-    expect send("a", "status\n").ends_with(" withdrawn=1\n")
+    expect send("a", "status\n").ends_with(" wear_limit=80 withdrawn=1\n")
     expect send("a", "withdraw\n") == "error bad_command\n"
   })
 }
@@ -155,6 +156,18 @@ test "clients that add riders at once can't overfill a queue" with scenarios {
 
     expect replies.sorted() == ["error queue_full\n", "ok\n", "ok\n"]
     expect send("a", "status\n").contains(" valley_queue=1000000 mountain_queue=0 ")
+  })
+}
+
+test "a restore that races a raised wear limit can't leave a worn cabin in service" with scenarios {
+  with_server(() => {
+    expect send("a", "grip 1 85\ncapacity 48\nadvance 60\nwithdraw 1\n") == "ok\n".repeat(4)
+    lines = ["wear_limit 90\n", "restore 1\n", "advance 10\n"]
+    replies = simulate(only: [], () => tasks.map_index(3, i => send("client-{i}", lines[i])))
+
+    expect replies[0] == "ok\n" and replies[2] == "ok\n"
+    expect replies[1] == "ok\n" or replies[1] == "error needs_repair\n"
+    expect cabin_line(1).contains(" at=199.00 riders=0 faulty=no tested=85 withdrawn=yes")
   })
 }
 

@@ -36,6 +36,7 @@ pub fn status(lift: Lift) -> Text {
     "aboard={lift.aboard()}",
     "empty={yes_or_no(lift.is_empty())}",
     "clear_in={lift.seconds_to_clear()}",
+    "wear_limit={lift.wear_limit}",
     "withdrawn={lift.withdrawn()}",
   ]
 

@@ -43,6 +43,7 @@ fn run(request: Command) -> Text {
   claim before Lift.repair(_, index) { request == :repair(index) }
   claim before Lift.withdraw(_, index) { request == :withdraw(index) }
   claim before Lift.restore(_, index) { request == :restore(index) }
+  claim before Lift.set_wear_limit(_, limit) { request == :wear_limit(limit) }
   claim before Lift.stop(_) { request is :stop }
   claim before Lift.start(_) { request is :start }
 
@@ -58,6 +59,7 @@ fn run(request: Command) -> Text {
       :repair(_) => Lift.repair called
       :withdraw(_) => Lift.withdraw called
       :restore(_) => Lift.restore called
+      :wear_limit(_) => Lift.set_wear_limit called
       :stop => Lift.stop called
       :start => Lift.start called
     }
@@ -76,6 +78,7 @@ fn run(request: Command) -> Text {
     :repair(index) => shared_state.change(Shared, (lift, _) => lift.repair(index))
     :withdraw(index) => shared_state.change(Shared, (lift, _) => lift.withdraw(index))
     :restore(index) => shared_state.change(Shared, (lift, _) => lift.restore(index))
+    :wear_limit(limit) => shared_state.change(Shared, (lift, _) => lift.set_wear_limit(limit))
     :stop => shared_state.change(Shared, (lift, _) => lift.stop())
     :start => shared_state.change(Shared, (lift, _) => lift.start())
   }

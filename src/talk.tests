@@ -288,7 +288,7 @@ test "a cabin that's withdrawn on the rope lets its riders off, and stays withdr
   open()
   order(["advance 60", "withdraw 1"])
   expect_lift("capacity=0 cabins=1 wanted=1")
-  expect ask("status").ends_with(" clear_in=231 withdrawn=1")
+  expect ask("status").ends_with(" clear_in=231 wear_limit=80 withdrawn=1")
   expect cabin_line(1)
     == "cabin id=1 place=uphill at=149.00 riders=8 faulty=no tested=100 withdrawn=yes"
   expect cabin_line(2)
@@ -381,4 +381,47 @@ test "withdrawing every cabin closes the lift, and its riders still get off on t
   expect_forecast_to_hold(() => {})
   order(["advance 60"])
   expect_lift("cabins=0 speed=5 boarded={field(before, "boarded")}")
+}
+
+test "a worn grip is launched and withdrawn, and can't be restored while it's worn" {
+  order(["wear_limit 90", "grip 1 89"])
+  open()
+  order(["advance 30"])
+  expect_cabin(1, "riders=8 tested=none withdrawn=no")
+  order(["advance 1"])
+  expect_cabin(1, "place=uphill riders=8 faulty=no tested=89 withdrawn=yes")
+  expect_lift("state=running wear_limit=90")
+
+  expect ask("restore 1") fails :needs_repair
+  order(["grip 1 100"])
+  expect ask("restore 1") fails :needs_repair
+
+  order(["wear_limit 89"])
+  expect_cabin(1, "withdrawn=yes")
+  order(["restore 1"])
+  expect_cabin(1, "withdrawn=no")
+  order(["wear_limit 90"])
+  expect_cabin(1, "withdrawn=yes")
+}
+
+test "a test withdraws a cabin from 80 percent to just under the limit, and not if it fails" {
+  (limit, grip, fields) = each(
+    (80, 80, "faulty=no withdrawn=no"),
+    (81, 80, "faulty=no withdrawn=yes"),
+    (100, 79, "faulty=yes withdrawn=no"),
+    (100, 99, "faulty=no withdrawn=yes"),
+    (100, 100, "faulty=no withdrawn=no"),
+  )
+  order(["wear_limit {limit}", "grip 1 {grip}", "capacity 48", "advance 31"])
+  expect_cabin(1, "tested={grip} {fields}")
+}
+
+test "a raised limit withdraws a garaged cabin by its reading, until it's repaired and restored" {
+  order(["grip 1 85", "grip 2 85", "capacity 48", "advance 60", "capacity 0", "advance 300"])
+  order(["wear_limit 86"])
+  expect_cabin(1, "place=mountain_garage tested=85 withdrawn=yes")
+  expect_cabin(2, "tested=none withdrawn=no")
+
+  order(["repair 1", "restore 1", "wear_limit 100"])
+  expect_lift("withdrawn=0")
 }
