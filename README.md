@@ -83,6 +83,7 @@ The errors `out_of_range`, `queue_full`, `not_in_garage` and `needs_repair` (for
 | `place` | `uphill`, `downhill`, or a station's name with `_arrival`, `_garage`, `_departure` or `_grip_test` |
 | `at` | Meters from the start of that place |
 | `tested` | The cabin's reading: the force that its latest test found, or `none` if it's new or repaired |
+| `garage_in` | Seconds until a withdrawn cabin is in a garage, supposing what `clear_in` does. It's 0 once it's there, and `none` if the cabin isn't withdrawn |
 
 ## How long gaps take to even out
 A gap runs from one launch to the next. These are the limits, in a calm with no stops, for the lift to have the cabins it wants and launch them evenly. A slower rope takes longer in proportion.

@@ -39,15 +39,19 @@ pub data Cabin {
   is_withdrawn: Bool = false,  // It's to be garaged, and kept there until it's restored.
 }
 
-// The mark at which the cabin's riders step off, or none if it isn't taking anyone anywhere.
-pub fn Cabin.ride_ends_at(self) -> Int? {
-  if @riders == 0 { return none }
+// The mark at which the cabin next comes to a garage switch, or none if it isn't on its way to one.
+pub fn Cabin.next_switch_at(self) -> Int? {
   match @place {
     :garaged | :held => none
     :departing(_, launch_at) => launch_at + line_length + arrival_travel
     :on_rope(launched_at) => launched_at + line_length + arrival_travel
     :arriving(switch_at) => switch_at
   }
+}
+
+// The mark at which the cabin's riders step off, or none if it isn't taking anyone anywhere.
+pub fn Cabin.ride_ends_at(self) -> Int? {
+  if @riders == 0 { none } else { @next_switch_at() }
 }
 
 pub fn Cabin.is_worn(self, limit: WearLimit) -> Bool {

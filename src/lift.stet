@@ -252,12 +252,30 @@ pub fn Lift.seconds_to_clear(self) -> Int {
   claim every i in 0..fleet_size { seconds_left(self, i) <= result }
   claim any i in 0..fleet_size { seconds_left(self, i) == result }
 
-  held_riders = @cabins.filter(cabin => cabin.place is :held).map(cabin => cabin.riders).max()
-  last_mark = @cabins.filter_map(cabin => cabin.ride_ends_at()).max() else return held_riders else 0
+  last_mark = @cabins.filter_map(cabin => cabin.ride_ends_at()).max()
+  if last_mark is some(mark) { @seconds_to_reach(mark) } else { @most_held_riders() else 0 }
+}
 
-  // A recovery takes a second for each rider, and one more for the garage.
-  recovery = if held_riders is some(riders) { riders + 1 } else { 0 }
-  recovery + (last_mark - @rope).ceil_div(weather(@wind).forecast_speed())
+// How long it will take until a withdrawn cabin is in a garage, or none if it isn't withdrawn. It
+// supposes what `seconds_to_clear` does.
+pub fn Lift.seconds_to_garage(self, index: CabinIndex) -> Int? {
+  cabin = @cabins[index]
+  if not cabin.is_withdrawn { return none }
+  if cabin.next_switch_at() is some(mark) { return @seconds_to_reach(mark) }
+  if cabin.place is :held { seconds_to_recover(cabin.riders) } else { 0 }
+}
+
+// How long the rope will take to reach a mark that's ahead. It first waits for any held cabins.
+fn Lift.seconds_to_reach(self, mark: Int) -> Int {
+  recovery = if @most_held_riders() is some(riders) { seconds_to_recover(riders) } else { 0 }
+  recovery + (mark - @rope).ceil_div(weather(@wind).forecast_speed())
+}
+
+// A held cabin takes a second for each rider, and one more for the garage.
+fn seconds_to_recover(riders: Int) -> Int { riders + 1 }
+
+fn Lift.most_held_riders(self) -> Int? {
+  @cabins.filter(cabin => cabin.place is :held).map(cabin => cabin.riders).max()
 }
 
 pub fn Lift.add_riders(edit self, station: Station, count: Crowd) {

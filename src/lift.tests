@@ -298,3 +298,27 @@ fn Lift.next_to_launch(self, station: Station) -> Int {
 
   index else panic("there are cabins")
 }
+
+test "a withdrawn cabin that's held waits for its own riders, and one that's moving for everyone's" {
+  var lift = running_with(60)
+  lift.add_riders(:valley, 1000)
+  lift.advance(60)
+  full = lift.next_to_launch(:valley)
+  empty = lift.next_to_launch(:mountain)
+  for index in [full, empty] { lift.set_grip(index, 0) }
+  lift.advance(20)
+  for index in 0..64 { lift.withdraw(index) }
+  expect lift.seconds_to_garage(full) == 9 and lift.seconds_to_garage(empty) == 1
+
+  forecasts = List.filled_by(64, i => lift.seconds_to_garage(i) else panic("it's withdrawn"))
+  lift.start()
+  for seconds in 0..=330 {
+    for i, cabin in lift.cabins {
+      expect (cabin.place is :garaged) == (seconds >= forecasts[i])
+    }
+
+    lift.advance(1)
+  }
+
+  expect lift.in_service() == 0
+}

@@ -19,7 +19,8 @@ fn cabin_line(id: Int) -> Text { send("poller", "poll\n").lines()[id] }
 
 test "a new lift has every cabin in the valley garage" with scenarios {
   with_server(() => {
-    fields = "place=valley_garage at=0.00 riders=0 faulty=no tested=none withdrawn=no"
+    fields =
+      "place=valley_garage at=0.00 riders=0 faulty=no tested=none withdrawn=no garage_in=none"
     cabins = List.filled_by(64, i => "cabin id={i + 1} {fields}\n")
     status = "lift time=0 state=running speed=5 wind=0 requested=0 capacity=0 cabins=0 wanted=0 boarding=no "
       + "valley_queue=0 mountain_queue=0 boarded=0 alighted=0 aboard=0 empty=yes clear_in=0 wear_limit=80 withdrawn=0\n"
@@ -77,7 +78,7 @@ test "closing brings everyone off, and the status counts down to empty" with sce
   with_server(() => {
     expect send("a", "capacity 2880\nriders valley 20\nadvance 20\ncapacity 0\n")
       == "ok\n".repeat(4)
-    expect cabin_line(1).ends_with(" riders=8 faulty=no tested=none withdrawn=no")
+    expect cabin_line(1).ends_with(" riders=8 faulty=no tested=none withdrawn=no garage_in=none")
     expect send("a", "status\n")
       .ends_with("boarded=8 alighted=0 aboard=8 empty=no clear_in=271 wear_limit=80 withdrawn=0\n")
     expect send("a", "advance 270\nstatus\n")
@@ -101,18 +102,18 @@ test "a failed grip stops the lift, and its cabin is emptied, garaged and repair
     expect send("a", "grip 1 79\nriders valley 3\ncapacity 48\nadvance 99\n") == "ok\n".repeat(4)
     expect send("a", "status\n").contains(" state=grip_fault speed=0 ")
     expect cabin_line(1)
-      == "cabin id=1 place=valley_grip_test at=0.00 riders=3 faulty=yes tested=79 withdrawn=no"
+      == "cabin id=1 place=valley_grip_test at=0.00 riders=3 faulty=yes tested=79 withdrawn=no garage_in=none"
     expect send("a", "repair 1\n") == "error not_in_garage\n"
 
     expect send("a", "start\nadvance 3\nstatus\n").contains(" state=recovering speed=0 ")
     expect cabin_line(1)
-      == "cabin id=1 place=valley_grip_test at=0.00 riders=0 faulty=yes tested=79 withdrawn=no"
+      == "cabin id=1 place=valley_grip_test at=0.00 riders=0 faulty=yes tested=79 withdrawn=no garage_in=none"
     expect send("a", "advance 1\nstatus\n").contains(" state=running speed=5 ")
     expect cabin_line(1)
-      == "cabin id=1 place=valley_garage at=0.00 riders=0 faulty=yes tested=79 withdrawn=no"
+      == "cabin id=1 place=valley_garage at=0.00 riders=0 faulty=yes tested=79 withdrawn=no garage_in=none"
 
     expect send("a", "repair 1\n") == "ok\n"
-    expect cabin_line(1).ends_with(" faulty=no tested=none withdrawn=no")
+    expect cabin_line(1).ends_with(" faulty=no tested=none withdrawn=no garage_in=none")
     expect send("a", "stop\nstatus\n").contains(" state=stopped speed=0 ")
     expect send("a", "wind 90\nstart\nstatus\n").contains(" state=wind_hold speed=0 ")
   })

@@ -12,7 +12,8 @@ pub fn poll(lift: Lift) -> Text {
     reply.add(" at={meters(position_cm(cabin, lift.rope))}")
     reply.add(" riders={cabin.riders} faulty={yes_or_no(cabin.is_faulty)}")
     reply.add(" tested={number_or_none(cabin.reading)}")
-    reply.add(" withdrawn={yes_or_no(cabin.is_withdrawn)}\n")
+    reply.add(" withdrawn={yes_or_no(cabin.is_withdrawn)}")
+    reply.add(" garage_in={number_or_none(lift.seconds_to_garage(index))}\n")
   }
 
   reply + "end"

@@ -290,20 +290,20 @@ test "a cabin that's withdrawn on the rope lets its riders off, and stays withdr
   expect_lift("capacity=0 cabins=1 wanted=1")
   expect ask("status").ends_with(" clear_in=231 wear_limit=80 withdrawn=1")
   expect cabin_line(1)
-    == "cabin id=1 place=uphill at=149.00 riders=8 faulty=no tested=100 withdrawn=yes"
+    == "cabin id=1 place=uphill at=149.00 riders=8 faulty=no tested=100 withdrawn=yes garage_in=231"
   expect cabin_line(2)
-    == "cabin id=2 place=valley_garage at=0.00 riders=0 faulty=no tested=none withdrawn=no"
+    == "cabin id=2 place=valley_garage at=0.00 riders=0 faulty=no tested=none withdrawn=no garage_in=none"
 
   order(["advance 230"])
-  expect_cabin(1, "place=mountain_arrival riders=8")
+  expect_cabin(1, "place=mountain_arrival riders=8 garage_in=1")
   order(["advance 1"])
-  expect_cabin(1, "place=mountain_garage riders=0")
+  expect_cabin(1, "place=mountain_garage riders=0 garage_in=0")
   expect_lift("alighted=8")
 
   order(["repair 1"])
   expect_cabin(1, "tested=none withdrawn=yes")
   order(["restore 1"])
-  expect_cabin(1, "withdrawn=no")
+  expect_cabin(1, "withdrawn=no garage_in=none")
 }
 
 test "a spare takes over a withdrawn cabin's next launch from the valley, a lap after its last" {
@@ -318,17 +318,22 @@ test "a spare takes over a withdrawn cabin's next launch from the valley, a lap 
 test "a cabin that's withdrawn before boarding is launched empty" {
   open()
   order(["advance 5", "withdraw 1"])
-  expect_cabin(1, "place=valley_departure")
+  expect_cabin(1, "place=valley_departure garage_in=286")
   order(["advance 55"])
   expect_cabin(1, "place=uphill at=149.00 riders=0")
   expect_lift("valley_queue=20 boarded=0 speed=5")
 }
 
-test "a cabin that's restored on the rope stays in service" {
+test "garage_in follows the wind, and a cabin that's restored on the rope stays in service" {
   open()
   order(["advance 60", "withdraw 1"])
-  order(["restore 1", "advance 231"])
-  expect_cabin(1, "place=mountain_departure withdrawn=no")
+  order(["wind 55"])
+  expect_cabin(1, "garage_in=384")
+  order(["wind 95"])
+  expect_cabin(1, "garage_in=576")
+
+  order(["wind 0", "restore 1", "advance 231"])
+  expect_cabin(1, "place=mountain_departure withdrawn=no garage_in=none")
   expect_lift("capacity=48")
 }
 
@@ -336,10 +341,10 @@ test "a withdrawn cabin that fails its test stops the lift, as any other does" {
   order(["grip 1 79"])
   open()
   order(["advance 20", "withdraw 1"])
-  expect_cabin(1, "riders=8")
+  expect_cabin(1, "riders=8 garage_in=271")
   order(["advance 20"])
   expect_lift("state=grip_fault")
-  expect_cabin(1, "place=valley_grip_test riders=8 faulty=yes tested=79 withdrawn=yes")
+  expect_cabin(1, "place=valley_grip_test riders=8 faulty=yes tested=79 withdrawn=yes garage_in=9")
 
   order(["start", "advance 9"])
   expect_cabin(1, "place=valley_garage")
@@ -354,7 +359,7 @@ test "withdrawn cabins stay in the garage, even if that leaves too few" {
   order(["capacity 2880", "advance 600"])
   expect_lift("capacity=2784 cabins=58 wanted=58 withdrawn=6")
   for id in 1..=6 {
-    expect_cabin(id, "place=valley_garage tested=none withdrawn=yes")
+    expect_cabin(id, "place=valley_garage tested=none withdrawn=yes garage_in=0")
   }
 }
 
@@ -362,6 +367,7 @@ test "no other cabin is put away in a withdrawn one's place" {
   order(["capacity 2880", "advance 600"])
   for id in [61, 62, 63, 64, 1] { order(["withdraw {id}"]) }
   expect_lift("capacity=2832 cabins=60 wanted=59")
+  expect_cabin(1, "garage_in=291")
   for _ in 0..290 {
     order(["advance 1"])
     expect_lift("cabins=60 speed=5")
@@ -389,7 +395,7 @@ test "a worn grip is launched and withdrawn, and can't be restored while it's wo
   order(["advance 30"])
   expect_cabin(1, "riders=8 tested=none withdrawn=no")
   order(["advance 1"])
-  expect_cabin(1, "place=uphill riders=8 faulty=no tested=89 withdrawn=yes")
+  expect_cabin(1, "place=uphill riders=8 faulty=no tested=89 withdrawn=yes garage_in=260")
   expect_lift("state=running wear_limit=90")
 
   expect ask("restore 1") fails :needs_repair
