@@ -109,6 +109,33 @@ test "what's left of any line after a run of failed grips spreads out within two
   expect_to_settle(edit lift, sound, within: 7200)
 }
 
+// Runs the lift until the last withdrawn cabin is garaged, which is when the two hours begin.
+fn Lift.garage_the_withdrawn(edit self) {
+  while @carrying() < @in_service() { @advance(1) }
+}
+
+// The cabins that are kept are next to each other on the loop, which leaves the longest hole.
+test "a bunch that's left by withdrawals spreads out within two hours" (
+  from: CabinCount,
+  wait: u16,
+  first: CabinIndex,
+  size: u8,
+) {
+  var lift = running_with(from)
+  lift.request_capacity(2880)
+  lift.advance(wait % 1200)
+  order = List.filled_by(64, i => i).sorted_by(i => {
+    cabin = lift.cabins[i]
+    is_valley_bound = (cabin.station is :valley) == (cabin.place is :arriving(_))
+    (cabin.place is :garaged, is_valley_bound, cabin.next_switch_at() else 0)
+  })
+
+  kept = 1 + size % 16
+  for offset in kept..64 { lift.withdraw(order[(first + offset) % 64]) }
+  lift.garage_the_withdrawn()
+  expect_to_settle(edit lift, kept, within: 7200)
+}
+
 test "with queues at both ends, the lift carries the capacity that was asked for" {
   capacity = each(48, 1000, 2880)
   var lift = Lift.new()

@@ -16,7 +16,20 @@ fn number(line: Str, name: Str) -> Int {
   field(line, name).replace(".", "").to_int() else panic("{name} isn't a number")
 }
 
-data SeenCabin { place: Text, cm: Int, riders: Int, is_faulty: Bool }
+fn number_or_none(line: Str, name: Str) -> Int? {
+  if field(line, name) == "none" { none } else { number(line, name) }
+}
+
+data SeenCabin {
+  place: Text,
+  cm: Int,
+  riders: Int,
+  is_faulty: Bool,
+  tested: Int?,
+  is_withdrawn: Bool,
+  garage_in: Int?,
+}
+
 data Poll { status: Text, cabins: List<SeenCabin> }
 
 fn poll() -> Poll {
@@ -28,12 +41,27 @@ fn poll() -> Poll {
     cm: number(line, "at"),
     riders: number(line, "riders"),
     is_faulty: field(line, "faulty") == "yes",
+    tested: number_or_none(line, "tested"),
+    is_withdrawn: field(line, "withdrawn") == "yes",
+    garage_in: number_or_none(line, "garage_in"),
   })
 
   Poll { status: lines[0], cabins }
 }
 
 fn SeenCabin.is_on_rope(self) -> Bool { @place.ends_with("hill") }
+
+fn SeenCabin.is_garaged(self) -> Bool { @place.ends_with("garage") }
+
+fn Poll.is_worn(self, cabin: SeenCabin) -> Bool {
+  cabin.tested is some(force) and 80 <= force < number(@status, "wear_limit")
+}
+
+fn Poll.carrying(self) -> Int {
+  @cabins.count(c => not c.is_garaged() and not c.is_withdrawn)
+}
+
+fn Poll.available(self) -> Int { @cabins.count(c => not c.is_faulty and not c.is_withdrawn) }
 
 fn spacings(take positions: List<Int>) -> List<Int> {
   positions.sort()
@@ -69,12 +97,51 @@ fn Poll.expect_safe(self) {
   expect @cabins.sum(cabin => cabin.riders) == aboard and number(@status, "aboard") == aboard
   expect (field(@status, "empty") == "yes") == (aboard == 0)
   expect (number(@status, "clear_in") == 0) == (aboard == 0)
+
+  for cabin in @cabins {
+    if @is_worn(cabin) { expect cabin.is_withdrawn }
+    expect (cabin.garage_in is not none) == cabin.is_withdrawn
+    expect (cabin.garage_in == 0) == (cabin.is_withdrawn and cabin.is_garaged())
+  }
+
+  needed = if number(@status, "wind") < 70 { number(@status, "requested").ceil_div(48) } else { 0 }
+  expect number(@status, "wanted") == min(needed, @available())
+  expect number(@status, "cabins") == @cabins.count(cabin => not cabin.is_garaged())
+  expect number(@status, "capacity") == @carrying() * 48 * number(@status, "speed") / 5
+  expect number(@status, "withdrawn") == @cabins.count(cabin => cabin.is_withdrawn)
 }
 
 // What the test has told the lift.
-data Day { rng: random.Rng, weak: Set<Int> = Set() }
+data Day {
+  rng: random.Rng,
+  has_mechanic: Bool,
+  weak: Set<Int> = Set(),
+  forces: [Int; 64] = [100; 64],
+}
+
+fn Day.set_grip(edit self, id: Int, force: Int) {
+  _ = ask("grip {id} {force}")
+  @forces[id - 1] = force
+}
+
+// Withdraws, restores or wears a few cabins in a row, or changes the wear limit.
+fn Day.send_mechanic(edit self) {
+  first = 1 + @rng.below(64)
+  last = min(first + @rng.below(8), 64)
+  match @rng.below(6) {
+    0 => for id in first..=last { _ = ask("withdraw {id}") }
+    1..=3 => for id in first..=last {
+      _ = ask("restore {id}") catch :needs_repair { continue }
+    }
+    4 => for id in first..=last {
+      if not @weak.has(id) { @set_grip(id, 80 + @rng.below(21)) }
+    }
+    else => _ = ask("wear_limit {80 + @rng.below(21)}")
+  }
+}
 
 fn Day.send_something(edit self) {
+  if @has_mechanic { @send_mechanic() }
   id = 1 + @rng.below(64)
   match @rng.below(12) {
     0..=1 => _ = ask("capacity {@rng.below(2881)}")
@@ -86,12 +153,13 @@ fn Day.send_something(edit self) {
     5 => _ = ask("wind {@rng.below(100)}")
     6 => _ = ask("wind 0")
     7 => {
-      _ = ask("grip {id} {@rng.below(80)}")
+      @set_grip(id, @rng.below(80))
       @weak.add(id)
     }
     8 => {
       _ = ask("repair {id}") catch :not_in_garage { return }
       @weak.swap_remove(id)
+      @forces[id - 1] = 100
     }
     9 => if @rng.below(4) == 0 { _ = ask("stop") }
     else => _ = ask("start")
@@ -119,7 +187,7 @@ fn Day.watch_one_second(self, before: Poll) -> Poll {
     }
 
     if number(before.status, "speed") == 0 and not was.place.ends_with("grip_test") {
-      expect now == was
+      expect now == SeenCabin { ..was, garage_in: now.garage_in }  // A recovery counts that down.
     }
   }
 
@@ -137,25 +205,59 @@ fn Day.watch_one_second(self, before: Poll) -> Poll {
     expect number(after.status, queue) == number(before.status, queue) - taken
   }
 
+  @expect_withdrawals_kept(before, after)
+  expect_fleet_kept(before, after)
   after
 }
 
+fn Day.expect_withdrawals_kept(self, before: Poll, after: Poll) {
+  state = field(before.status, "state")
+  progress = if state == "running" or state == "recovering" { 1 } else { 0 }
+  has_new_fault = state == "running" and field(after.status, "state") == "grip_fault"
+  for index, now in after.cabins {
+    was = before.cabins[index]
+    is_tested = was.place.ends_with("departure") and now.place != was.place
+    expect now.tested == if is_tested { @forces[index] } else { was.tested }
+    expect now.is_withdrawn == (was.is_withdrawn or after.is_worn(now))
+
+    due = was.garage_in else continue
+    if not has_new_fault { expect now.garage_in == max(due - progress, 0) }
+    expect now.riders <= was.riders
+    if was.is_garaged() { expect now == was }
+    if was.place.ends_with("arrival") { expect now.place == was.place or now.is_garaged() }
+  }
+}
+
+// A test during the second may lower `wanted`, so each rule allows for the value at either end.
+fn expect_fleet_kept(before: Poll, after: Poll) {
+  for index, now in after.cabins {
+    was = before.cabins[index]
+    if was.place.ends_with("arrival") and now.is_garaged() and not was.is_withdrawn {
+      expect before.carrying() > number(after.status, "wanted")
+    }
+
+    if was.is_garaged() and not now.is_garaged() {
+      expect number(after.status, "cabins") <= number(before.status, "wanted")
+    }
+  }
+}
+
 // Sends commands for a while, and then cures every grip that hasn't failed yet.
-fn run_a_day(seed: u64, commands: Int) -> Day {
-  var day = Day { rng: random.new(seed) }
+fn run_a_day(seed: u64, commands: Int, has_mechanic: Bool = false) -> Day {
+  var day = Day { rng: random.new(seed), has_mechanic }
   _ = ask("capacity {day.rng.below(2881)}")
   for _ in 0..commands {
     day.send_something()
     _ = ask("advance {day.rng.below(120)}")
   }
 
-  for id in day.weak { _ = ask("grip {id} 100") }
+  for id in copy day.weak { day.set_grip(id, 100) }
   day.weak.clear()
   day
 }
 
 test "every second of a random day is safe" {
-  var day = run_a_day(u64(each(0..12)), 20)
+  var day = run_a_day(u64(each(0..12)), 20, has_mechanic: each(false, true))
   for _ in 0..40 {
     day.send_something()
     var latest = poll()
@@ -236,21 +338,52 @@ test "after any crowded day, the forecast holds as the capacity changes" (seed: 
   })
 }
 
-// Two hours after the wind drops and the lift starts, it runs the cabins that the capacity needs,
-// and launches them evenly for two laps.
+test "after any crowded day, no withdrawal changes when riders get off" (seed: u64, commands: u8) {
+  fill_the_queues()
+  var day = run_a_day(seed, commands / 4, has_mechanic: true)
+  expect_forecast_to_hold(() => day.send_mechanic())
+}
+
+test "after any day, each withdrawn cabin is garaged at the second forecast" (
+  seed: u64,
+  commands: u8,
+) {
+  fill_the_queues()
+  _ = run_a_day(seed, commands / 4, has_mechanic: true)
+  first = poll()
+  _ = ask("start")
+  if number(first.status, "wind") >= 90 { _ = ask("wind 89") }
+
+  // It looks at each second that was forecast, and at the one before.
+  var elapsed = 0
+  forecasts = first.cabins.filter_map(cabin => cabin.garage_in)
+  for seconds in forecasts.flat_map(due => [max(due - 1, 0), due]).sorted() {
+    _ = ask("advance {seconds - elapsed}")
+    elapsed = seconds
+    for index, cabin in poll().cabins {
+      due = first.cabins[index].garage_in else continue
+      expect cabin.garage_in == max(due - elapsed, 0) and cabin.is_garaged() == (elapsed >= due)
+      if cabin.is_garaged() { expect cabin.riders == 0 }
+    }
+  }
+}
+
+// Two hours after the wind drops, the lift starts and any withdrawn cabins are garaged, it runs the
+// cabins that the capacity needs, and launches them evenly for two laps.
 fn expect_calm_to_settle() {
-  for line in ["wind 0", "start", "advance 3600", "advance 2800"] { _ = ask(line) }
+  for line in ["wind 0", "start"] { _ = ask(line) }
+  if poll().cabins.filter_map(cabin => cabin.garage_in).max() is some(last) {
+    _ = ask("advance {last}")
+  }
+
+  for line in ["advance 3600", "advance 2800"] { _ = ask(line) }
   var uphill = LaunchLog {}, downhill = LaunchLog {}, cabins = 0
   for seconds in 6500..=8400 by 100 {
     _ = ask("advance 100")
     now = poll()
     uphill.note(now.positions("uphill").map(cm => 5 * seconds - cm / 100))
     downhill.note(now.positions("downhill").map(cm => 5 * seconds - cm / 100))
-    cabins = min(
-      number(now.status, "requested").ceil_div(48),
-      now.cabins.count(cabin => not cabin.is_faulty),
-    )
-
+    cabins = min(number(now.status, "requested").ceil_div(48), now.available())
     if seconds >= 7200 {
       expect now.cabins.count(cabin => not cabin.place.ends_with("garage")) == cabins
     }
@@ -261,6 +394,12 @@ fn expect_calm_to_settle() {
 
 test "after any day, two calm hours give even gaps at the capacity" (seed: u64, commands: u8) {
   _ = run_a_day(seed, commands / 4)
+  expect_calm_to_settle()
+}
+
+test "after any mechanic's day, two calm hours give even gaps" (seed: u64, commands: u8) {
+  _ = run_a_day(seed, commands / 4, has_mechanic: true)
+  for id in 1..=64 { _ = ask("grip {id} 100") }  // Otherwise a later test could withdraw another.
   expect_calm_to_settle()
 }
 
