@@ -578,7 +578,9 @@ fn Lift.feed_from_garage(edit self, station: Station) {
   }
 
   // A withdrawn cabin keeps its place in the line, so it isn't replaced until it's garaged.
-  if @in_service() >= @wanted() or not @is_switch_clear(station) { return }
+  out = @in_service()
+  if out >= pacing.cabins_for(@requested) { return }  // This usually saves working out `wanted`.
+  if out >= @wanted() or not @is_switch_clear(station) { return }
   if not @pace(station).has_room(@next_arrival(station)) { return }
   index = @cabins.find_where(cabin => cabin.is_spare_at(station)) else return
   @book_launch(index)
