@@ -12,6 +12,7 @@ import ./traffic {
   can_follow, clear_the_switch, fits_bookings, is_clear_of_switch, keep_their_distance,
   leaves_room_for,
 }
+import ./upkeep { is_worn, records_its_test, stays_withdrawn }
 import ./wind { Wind, weather }
 
 pub const max_queue = 1_000_000
@@ -142,9 +143,40 @@ pub type Lift {
     }
   }
 
-  // The wind and the capacity stay as they were last set.
+  // Every worn cabin is withdrawn.
+  claim every cabin in @cabins {
+    if is_worn(cabin, @wear_limit) { cabin.is_withdrawn }
+  }
+
+  // Until it's restored, nobody boards a withdrawn cabin, and it never leaves a garage.
+  claim every method except [restore] {
+    every i in 0..fleet_size { stays_withdrawn(old @cabins[i], @cabins[i]) }
+  }
+
+  // The lift only withdraws a cabin by itself when a test finds its grip worn.
+  claim every method except [withdraw, set_wear_limit] {
+    every i in 0..fleet_size {
+      if @cabins[i].is_withdrawn and not old @cabins[i].is_withdrawn {
+        @cabins[i].reading == @cabins[i].grip and is_worn(@cabins[i], @wear_limit)
+      }
+    }
+  }
+
+  // Apart from a repair, a reading only changes as time passes, and only to the grip's force.
+  claim every method except [repair] {
+    every i in 0..fleet_size {
+      @cabins[i].reading == old @cabins[i].reading or @cabins[i].reading == @cabins[i].grip
+    }
+  }
+
+  claim every pub method except [advance, repair] {
+    every i in 0..fleet_size { @cabins[i].reading == old @cabins[i].reading }
+  }
+
+  // The wind, the capacity and the wear limit stay as they were last set.
   claim every method except [set_wind] { @wind == old @wind }
   claim every method except [request_capacity] { @requested == old @requested }
+  claim every method except [set_wear_limit] { @wear_limit == old @wear_limit }
 
   // Only `start` undoes a stop.
   claim every method except [start] {
@@ -325,15 +357,42 @@ pub fn Lift.repair(edit self, index: CabinIndex) {
   @cabins[index].is_faulty = false
 }
 
-pub fn Lift.withdraw(edit self, index: CabinIndex) { @cabins[index].is_withdrawn = true }
+pub fn Lift.withdraw(edit self, index: CabinIndex) {
+  // It marks that cabin, and changes nothing else.
+  claim self == Lift { ..old self, cabins: @cabins }
+  claim every i in 0..fleet_size {
+    @cabins[i]
+      == if i == index { Cabin { ..old @cabins[i], is_withdrawn: true } } else { old @cabins[i] }
+  }
+
+  @cabins[index].is_withdrawn = true
+}
 
 pub fn Lift.restore(edit self, index: CabinIndex) {
+  // Any cabin that's neither faulty nor worn can be restored, and nothing else is changed.
+  claim fails == (old @cabins[index].is_faulty or is_worn(old @cabins[index], old @wear_limit))
+  claim self == Lift { ..old self, cabins: @cabins }
+  claim every i in 0..fleet_size {
+    if succeeds and i == index {
+      @cabins[i] == Cabin { ..old @cabins[i], is_withdrawn: false }
+    } else {
+      @cabins[i] == old @cabins[i]
+    }
+  }
+
   cabin = @cabins[index]
   if cabin.is_faulty or cabin.is_worn(@wear_limit) { fail Refusal.needs_repair }
   @cabins[index].is_withdrawn = false
 }
 
 pub fn Lift.set_wear_limit(edit self, limit: WearLimit) {
+  // It withdraws just the cabins that it makes worn, and restores none.
+  claim self == Lift { ..old self, cabins: @cabins, wear_limit: limit }
+  claim every i in 0..fleet_size {
+    was = old @cabins[i]
+    @cabins[i] == Cabin { ..was, is_withdrawn: was.is_withdrawn or is_worn(was, limit) }
+  }
+
   for edit cabin in @cabins { cabin.withdraw_if_worn(limit) }
   @wear_limit = limit
 }
@@ -460,6 +519,9 @@ fn Lift.move_one_meter(edit self) {
   claim if @wind >= 70 or @requested == 0 { @boarded == old @boarded }
   claim every i in 0..fleet_size { turns_around(old @cabins[i], @cabins[i], @rope) }
   claim every i in 0..fleet_size { takes_its_test(old @cabins[i], @cabins[i], @rope) }
+  claim every i in 0..fleet_size {
+    records_its_test(old @cabins[i], @cabins[i], @rope, @wear_limit)
+  }
 
   // The odometer moves last, so that no cabin is ever past the end of its place.
   for index in 0..fleet_size {
@@ -469,6 +531,9 @@ fn Lift.move_one_meter(edit self) {
     }
 
     invariant every i in 0..index { takes_its_test(old @cabins[i], @cabins[i], @rope + 1) }
+    invariant every i in 0..index {
+      records_its_test(old @cabins[i], @cabins[i], @rope + 1, @wear_limit)
+    }
 
     // The others are untouched.
     invariant every i in index..fleet_size { @cabins[i] == old @cabins[i] }
@@ -479,6 +544,9 @@ fn Lift.move_one_meter(edit self) {
   for station in Station.all {
     invariant every i in 0..fleet_size { turns_around(old @cabins[i], @cabins[i], @rope + 1) }
     invariant every i in 0..fleet_size { takes_its_test(old @cabins[i], @cabins[i], @rope + 1) }
+    invariant every i in 0..fleet_size {
+      records_its_test(old @cabins[i], @cabins[i], @rope + 1, @wear_limit)
+    }
 
     @feed_from_garage(station)
   }
@@ -502,6 +570,7 @@ fn Lift.move_cabin(edit self, index: CabinIndex) {
 
   // The loop over the cabins needs only these, which keeps its proof short.
   claim takes_its_test(old @cabins[index], @cabins[index], @rope + 1)
+  claim records_its_test(old @cabins[index], @cabins[index], @rope + 1, @wear_limit)
   claim turns_around(old @cabins[index], @cabins[index], @rope + 1)
   claim is_in_place(@cabins[index], @rope + 1)
   claim every i in 0..fleet_size { i == index or @cabins[i] == old @cabins[i] }
@@ -522,7 +591,7 @@ fn Lift.may_board(self, index: CabinIndex) -> Bool {
 }
 
 fn Lift.board(edit self, index: CabinIndex) {
-  proved require @cabins[index].place is :departing(_, _)
+  proved require @cabins[index].place is :departing(_, _) and not @cabins[index].is_withdrawn
 
   station = @cabins[index].station
   count = min(@waiting(station), seats - @cabins[index].riders)
@@ -589,7 +658,7 @@ fn Lift.feed_from_garage(edit self, station: Station) {
 // Moves a cabin from the switch to the departure platform.
 fn Lift.book_launch(edit self, index: CabinIndex) {
   proved require @cabins[index].place is :arriving(_) | :garaged and not @cabins[index].is_faulty
-  proved require @cabins[index].riders == 0
+  proved require @cabins[index].riders == 0 and not @cabins[index].is_withdrawn
   proved require @has_room_to_book(index)
   proved require every i in 0..fleet_size {
     i == index or is_clear_of_switch(@cabins[i], @cabins[index].station, @next_mark())
