@@ -12,7 +12,9 @@ import ./traffic {
   can_follow, clear_the_switch, fits_bookings, is_clear_of_switch, keep_their_distance,
   leaves_room_for,
 }
-import ./upkeep { is_worn, records_its_test, stays_withdrawn }
+import ./upkeep {
+  garage_seconds, heads_for_garage, is_worn, nears_garages, records_its_test, stays_withdrawn,
+}
 import ./wind { Wind, weather }
 
 pub const max_queue = 1_000_000
@@ -63,6 +65,11 @@ pub type Lift {
   // Only time and the wind change how long a cabin's riders have left.
   claim every pub method except [advance, set_wind] {
     every i in 0..fleet_size { seconds_left(self, i) == seconds_left(old self, i) }
+  }
+
+  // Nor does anything else change how long a cabin would take to reach a garage.
+  claim every pub method except [advance, set_wind] {
+    every i in 0..fleet_size { garage_seconds(self, i) == garage_seconds(old self, i) }
   }
 
   // Cabins on the same line, or booked for it, are at least the minimum spacing apart.
@@ -291,6 +298,10 @@ pub fn Lift.seconds_to_clear(self) -> Int {
 // How long it will take until a withdrawn cabin is in a garage, or none if it isn't withdrawn. It
 // supposes what `seconds_to_clear` does.
 pub fn Lift.seconds_to_garage(self, index: CabinIndex) -> Int? {
+  // `advance` claims that the cabin is garaged in that time.
+  claim (result is not none) == @cabins[index].is_withdrawn
+  claim if result is some(seconds) { seconds == garage_seconds(self, index) }
+
   cabin = @cabins[index]
   if not cabin.is_withdrawn { return none }
   if cabin.next_switch_at() is some(mark) { return @seconds_to_reach(mark) }
@@ -326,7 +337,10 @@ pub fn Lift.set_wind(edit self, wind: Wind) {
 
   // A forecast still holds if the rope keeps its speed, or if a storm eases to a gale.
   claim if speed_in(wind) == speed_in(old @wind) or min(wind, old @wind) >= 70 {
-    every i in 0..fleet_size { seconds_left(self, i) == seconds_left(old self, i) }
+    every i in 0..fleet_size {
+      seconds_left(self, i) == seconds_left(old self, i)
+        and garage_seconds(self, i) == garage_seconds(old self, i)
+    }
   }
 
   @wind = wind
@@ -443,7 +457,17 @@ pub fn Lift.advance(edit self, seconds: Int) {
     }
   }
 
+  // On the same terms, a withdrawn cabin is garaged at the very second forecast, and not before.
+  claim if not @is_stopped and old @wind < 90 and seconds >= 0 {
+    nears_garages(old self, self, seconds) and every i in 0..fleet_size {
+      if old @cabins[i].is_withdrawn {
+        (@cabins[i].place is :garaged) == (seconds >= garage_seconds(old self, i))
+      }
+    }
+  }
+
   for done in 0..seconds {
+    invariant if not @is_stopped and @wind < 90 { nears_garages(old self, self, done) }
     invariant if not @is_stopped and @wind < 90 {
       every i in 0..fleet_size {
         if done <= seconds_left(old self, i) {
@@ -452,7 +476,9 @@ pub fn Lift.advance(edit self, seconds: Int) {
       }
     }
 
+    spec before = self
     @run_one_second()
+    proof upkeep.seconds_add_up(old self, before, self, done)
   }
 }
 
@@ -478,6 +504,8 @@ fn Lift.run_one_second(edit self) {
     every i in 0..fleet_size { has_unloaded(old @cabins[i], @cabins[i], @rope) }
   }
 
+  claim if not @is_stopped and @wind < 90 { nears_garages(old self, self, 1) }
+
   @seconds += 1
   match @motion() {
     :running => for moved in 0..@speed() {
@@ -485,6 +513,9 @@ fn Lift.run_one_second(edit self) {
       invariant every i in 0..fleet_size { keeps_its_riders(old @cabins[i], @cabins[i], @rope) }
       invariant @is_stopped
         or every i in 0..fleet_size { has_unloaded(old @cabins[i], @cabins[i], @rope) }
+
+      invariant @is_stopped
+        or every i in 0..fleet_size { heads_for_garage(old @cabins[i], @cabins[i], @rope) }
 
       if not @is_stopped { @move_one_meter() }
     }
@@ -519,6 +550,7 @@ fn Lift.move_one_meter(edit self) {
   claim if @wind >= 70 or @requested == 0 { @boarded == old @boarded }
   claim every i in 0..fleet_size { turns_around(old @cabins[i], @cabins[i], @rope) }
   claim every i in 0..fleet_size { takes_its_test(old @cabins[i], @cabins[i], @rope) }
+  claim every i in 0..fleet_size { heads_for_garage(old @cabins[i], @cabins[i], @rope) }
   claim every i in 0..fleet_size {
     records_its_test(old @cabins[i], @cabins[i], @rope, @wear_limit)
   }
@@ -531,6 +563,7 @@ fn Lift.move_one_meter(edit self) {
     }
 
     invariant every i in 0..index { takes_its_test(old @cabins[i], @cabins[i], @rope + 1) }
+    invariant every i in 0..index { heads_for_garage(old @cabins[i], @cabins[i], @rope + 1) }
     invariant every i in 0..index {
       records_its_test(old @cabins[i], @cabins[i], @rope + 1, @wear_limit)
     }
@@ -544,6 +577,7 @@ fn Lift.move_one_meter(edit self) {
   for station in Station.all {
     invariant every i in 0..fleet_size { turns_around(old @cabins[i], @cabins[i], @rope + 1) }
     invariant every i in 0..fleet_size { takes_its_test(old @cabins[i], @cabins[i], @rope + 1) }
+    invariant every i in 0..fleet_size { heads_for_garage(old @cabins[i], @cabins[i], @rope + 1) }
     invariant every i in 0..fleet_size {
       records_its_test(old @cabins[i], @cabins[i], @rope + 1, @wear_limit)
     }
@@ -571,6 +605,7 @@ fn Lift.move_cabin(edit self, index: CabinIndex) {
   // The loop over the cabins needs only these, which keeps its proof short.
   claim takes_its_test(old @cabins[index], @cabins[index], @rope + 1)
   claim records_its_test(old @cabins[index], @cabins[index], @rope + 1, @wear_limit)
+  claim heads_for_garage(old @cabins[index], @cabins[index], @rope + 1)
   claim turns_around(old @cabins[index], @cabins[index], @rope + 1)
   claim is_in_place(@cabins[index], @rope + 1)
   claim every i in 0..fleet_size { i == index or @cabins[i] == old @cabins[i] }

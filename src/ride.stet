@@ -75,10 +75,15 @@ pub spec fn seconds_left(lift: Lift, index: CabinIndex) -> Int {
 
   cabin = lift.cabins[index]
   if cabin.riders > 0 and arrival_mark(cabin) is some(arrival) {
-    recovery_seconds(lift.cabins) + (arrival - lift.rope).ceil_div(speed_in(min(lift.wind, 89)))
+    seconds_until(lift, arrival)
   } else {
     cabin.riders
   }
+}
+
+// How long until the odometer reads `mark`, supposing the same.
+pub spec fn seconds_until(lift: Lift, mark: Int) -> Int {
+  recovery_seconds(lift.cabins) + (mark - lift.rope).ceil_div(speed_in(min(lift.wind, 89)))
 }
 
 // How long the rope will stand still for held cabins to be emptied and garaged.

@@ -1,6 +1,8 @@
 // What a mechanic may count on, in terms for the lift's claims. None of this is built, and it calls
 // none of the code that it judges.
-import ./cabin { Cabin }
+import ./cabin { Cabin, CabinIndex, fleet_size }
+import ./lift { Lift }
+import ./ride { arrival_mark, destination, seconds_until }
 
 // From README.md: the reading is at least 80, and under the limit.
 pub spec fn is_worn(cabin: Cabin, limit: Int) -> Bool {
@@ -23,5 +25,44 @@ pub spec fn records_its_test(was: Cabin, now: Cabin, rope: Int, limit: Int) -> B
     now.reading == was.grip and now.is_withdrawn == (was.is_withdrawn or is_worn(now, limit))
   } else {
     now.reading == was.reading and now.is_withdrawn == was.is_withdrawn
+  }
+}
+
+// A withdrawn cabin keeps its course unless it fails its test, and is garaged at the end of it.
+pub spec fn heads_for_garage(was: Cabin, now: Cabin, rope: Int) -> Bool {
+  if was.is_withdrawn and arrival_mark(was) is some(arrival) {
+    if rope < arrival {
+      now.place is :held or (arrival_mark(now) == arrival and destination(now) == destination(was))
+    } else {
+      now.place is :garaged and now.station == destination(was)
+    }
+  }
+}
+
+// How long this cabin would take to reach a garage if it were withdrawn. It supposes what
+// `ride.seconds_left` does.
+pub spec fn garage_seconds(lift: Lift, index: CabinIndex) -> Int {
+  claim result >= 0 and (result == 0) == (lift.cabins[index].place is :garaged)
+
+  cabin = lift.cabins[index]
+  if arrival_mark(cabin) is some(arrival) { return seconds_until(lift, arrival) }
+  if cabin.place is :held { cabin.riders + 1 } else { 0 }
+}
+
+// Each cabin that was withdrawn has come this many seconds nearer to a garage, or is in one.
+pub spec fn nears_garages(was: Lift, now: Lift, seconds: Int) -> Bool {
+  every i in 0..fleet_size {
+    if was.cabins[i].is_withdrawn {
+      garage_seconds(now, i) == max(garage_seconds(was, i) - seconds, 0)
+    }
+  }
+}
+
+// One more second brings the withdrawn cabins one more second nearer.
+pub proof fn seconds_add_up(first: Lift, middle: Lift, last: Lift, seconds: Int) {
+  require every i in 0..fleet_size { stays_withdrawn(first.cabins[i], middle.cabins[i]) }
+
+  claim if nears_garages(first, middle, seconds) and nears_garages(middle, last, 1) {
+    nears_garages(first, last, seconds + 1)
   }
 }
