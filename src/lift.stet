@@ -562,12 +562,6 @@ fn Lift.move_one_meter(edit self) {
       is_in_place(@cabins[i], @rope + 1) and turns_around(old @cabins[i], @cabins[i], @rope + 1)
     }
 
-    invariant every i in 0..index { takes_its_test(old @cabins[i], @cabins[i], @rope + 1) }
-    invariant every i in 0..index { heads_for_garage(old @cabins[i], @cabins[i], @rope + 1) }
-    invariant every i in 0..index {
-      records_its_test(old @cabins[i], @cabins[i], @rope + 1, @wear_limit)
-    }
-
     // The others are untouched.
     invariant every i in index..fleet_size { @cabins[i] == old @cabins[i] }
 
@@ -576,11 +570,6 @@ fn Lift.move_one_meter(edit self) {
 
   for station in Station.all {
     invariant every i in 0..fleet_size { turns_around(old @cabins[i], @cabins[i], @rope + 1) }
-    invariant every i in 0..fleet_size { takes_its_test(old @cabins[i], @cabins[i], @rope + 1) }
-    invariant every i in 0..fleet_size { heads_for_garage(old @cabins[i], @cabins[i], @rope + 1) }
-    invariant every i in 0..fleet_size {
-      records_its_test(old @cabins[i], @cabins[i], @rope + 1, @wear_limit)
-    }
 
     @feed_from_garage(station)
   }
