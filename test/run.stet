@@ -63,6 +63,26 @@ fn poll_from_many_clients(port: net.Port) {
   }
 }
 
+// Every grip is worn, so each cabin is withdrawn at its next test, and takes one last load.
+fn wear_out_the_whole_fleet(port: net.Port) {
+  var client = Client(port)
+  for id in 1..=64 { client.order("grip {id} 99") }
+  for line in ["riders valley 1000000", "riders mountain 1000000", "wear_limit 100"] {
+    client.order(line)
+  }
+
+  client.order("advance 3600")
+  client.expect_status(" state=running speed=5 wind=0 requested=2880 capacity=0 cabins=0 wanted=0 ")
+  client.expect_status(" aboard=0 empty=yes clear_in=0 wear_limit=100 withdrawn=64")
+
+  for id in 1..=64 {
+    for command in ["repair", "withdraw", "restore"] { client.order("{command} {id}") }
+  }
+
+  client.order("advance 3600")
+  client.expect_status(" capacity=2880 cabins=60 wanted=60 ")
+}
+
 // The server has files for fewer than 64 clients. One more is turned away, and the others carry on.
 fn fill_the_server(port: net.Port) {
   var clients = List<Client>()
@@ -106,6 +126,7 @@ fn main() {
     check_the_clock(port)
     carry_the_longest_queues(port)
     poll_from_many_clients(port)
+    wear_out_the_whole_fleet(port)
   })
 
   if Process.system() is not :windows {
