@@ -1,6 +1,6 @@
 # Detachable gondola lift
 
-A simulated ski lift that resort software commands over TCP. Ask it for a carrying capacity, and it feeds cabins from its garages or puts them away, and varies their travel through the stations to even out the gaps, all while the rope keeps moving. Tests supply the wind, the riders and the weak grips.
+A simulated ski lift that resort software commands over TCP. Ask it for a carrying capacity, and it feeds cabins from its garages or puts them away, and varies their travel through the stations to even out the gaps, all while the rope keeps moving. Mechanics can watch each grip wear, and withdraw a cabin without a stop. Tests supply the wind, the riders and the weak grips.
 
     stet build
     tmp/main --listen 127.0.0.1:9000 --manual-clock
@@ -17,12 +17,14 @@ Here a client's lines are marked `>`, and 60 garaged cabins are left out:
     ok
     > advance 60
     ok
+    > withdraw 1
+    ok
     > poll
-    lift time=60 state=grip_fault speed=0 wind=0 requested=1200 capacity=0 cabins=4 wanted=25 boarding=yes valley_queue=4 mountain_queue=0 boarded=16 alighted=0 aboard=16 empty=no clear_in=245
-    cabin id=1 place=uphill at=120.00 riders=8 faulty=no
-    cabin id=2 place=valley_grip_test at=0.00 riders=8 faulty=yes
-    cabin id=3 place=valley_departure at=13.00 riders=0 faulty=no
-    cabin id=4 place=valley_departure at=1.00 riders=0 faulty=no
+    lift time=60 state=grip_fault speed=0 wind=0 requested=1200 capacity=0 cabins=4 wanted=25 boarding=yes valley_queue=4 mountain_queue=0 boarded=16 alighted=0 aboard=16 empty=no clear_in=245 wear_limit=80 withdrawn=1
+    cabin id=1 place=uphill at=120.00 riders=8 faulty=no tested=100 withdrawn=yes garage_in=245
+    cabin id=2 place=valley_grip_test at=0.00 riders=8 faulty=yes tested=60 withdrawn=no garage_in=none
+    cabin id=3 place=valley_departure at=13.00 riders=0 faulty=no tested=none withdrawn=no garage_in=none
+    cabin id=4 place=valley_departure at=1.00 riders=0 faulty=no tested=none withdrawn=no garage_in=none
     end
     > start
     ok
@@ -92,29 +94,33 @@ A gap runs from one launch to the next. These are the limits, in a calm with no 
 |-|-|
 | A new lift is asked for a capacity | 10 minutes, which is one lap |
 | The next change of capacity, once that lap is done | An hour, or 75 minutes if it's to two cabins |
-| Any other run of changes, faults and wind | Two hours |
+| Any other run of changes, faults, withdrawals and wind | Two hours, from when the last withdrawn cabin is garaged |
 
 Stations can only close a hole by 100 m in each half lap. The slowest case that a search found takes just over 116 minutes: failed grips or a cut in capacity leave only one bunch of about eight cabins, 50 m apart.
 
 ## What's proved, and what's tested
-Proved of the simulated lift, for any sequence of commands (src/lift.stet, with terms from src/ride.stet and src/traffic.stet):
+Proved of the simulated lift, for any sequence of commands (src/lift.stet, with terms from src/ride.stet, src/traffic.stet and src/upkeep.stet):
 - **Grips.** A cabin with a weak grip is never launched. One that comes to its test is held, is marked faulty and stops the lift, and a sound one is launched. The rope doesn't move while a cabin is held.
 - **Marks.** Only `repair` clears a faulty mark, and only on the garaged cabin that it names. Until then, the cabin is held or garaged in the station where it failed.
-- **Stops.** `stop` and a failed grip stop the lift, and nothing else does. Only `start` undoes that. Unless it's stopped or a cabin is held, the rope moves at the speed in the table of winds, whatever the capacity.
+- **Stops.** `stop` and a failed grip stop the lift, and nothing else does. Only `start` undoes that. Unless it's stopped or a cabin is held, the rope moves at the speed in the table of winds, whatever the capacity and whichever cabins are withdrawn.
 - **Spacing.** Two cabins on the same line are never closer than 50 m, which is a full line's gap and 10 m over the minimum spacing. Cabins on the platforms never touch.
 - **Garages.** A cabin in a garage never has a rider.
 - **Leaving a cabin.** Riders stay in their cabin until the end of the far station's arrival platform. The only other way off is from a cabin that's held at the grip test where they boarded, one a second at most.
 - **Empty.** The riders in the cabins number those who boarded less those who alighted, and the lift counts as empty exactly when that's none. Nobody boards from a gale up, or at a capacity of 0.
-- **`clear_in`.** Everyone on board is off in that time, and the last of them at that very second, while others go on boarding. That's so as long as the lift is started, a storm eases to a gale at once, any other wind stays in its row of the table, and no stop or failed grip follows. Other commands may come meanwhile.
+- **`clear_in`.** Everyone on board is off in that time, and the last of them at that very second, while others go on boarding. That's so as long as the lift is started, a storm eases to a gale at once, any other wind stays in its row of the table, and no stop or failed grip follows. Other commands may come meanwhile, including those that withdraw cabins.
+- **Withdrawals.** `withdraw` marks the cabin that it names, and changes nothing else. Until that cabin is restored, nobody boards it and it never leaves a garage. Only `restore` ends a withdrawal, and it refuses just the faulty and the worn.
+- **Wear.** Each test records the grip's force as the cabin's reading, and `repair` clears it. Every worn cabin is withdrawn. The lift withdraws no other by itself.
+- **`garage_in`.** A withdrawn cabin enters a garage, empty, at that very second, on the same terms as `clear_in` and as long as it isn't restored. Its own grip failing counts as a failed grip.
 
 The proofs are about the lift's methods, and take most of its dimensions from the code's constants. Of the protocol, they only show that a command, once it's been read, calls its own method with its own numbers, and that nothing else calls those methods but the clock, which advances time (src/talk.stet and src/main.stet).
 
 Only tested:
-- Reading commands and writing replies, including each cabin's `at` and the `state`. Random days check the rules on grips, spacing, garages, riders and `clear_in` again from the replies alone, with the numbers on this page.
-- That the lift carries the capacity asked for, and the limits on evening out. All 3,721 changes from one fleet to another are tried at the end of the first lap, and a sample at other moments. The two hours are tried on bunches, after runs of failed grips and after random days.
-- That waiting riders do board, that the queues account for them, and which cabins are fed in or put away.
+- Reading commands and writing replies, including each cabin's `at` and the `state`. Random days check the rules on grips, spacing, garages, riders, withdrawals, wear and both forecasts again from the replies alone, with the numbers on this page.
+- That the lift carries the capacity asked for, and the limits on evening out. All 3,721 changes from one fleet to another are tried at the end of the first lap, and a sample at other moments. The two hours are tried on bunches, after runs of failed grips or withdrawals, and after random days.
+- That waiting riders do board, that the queues account for them, and which cabins are fed in or put away, including when a spare replaces a withdrawn one.
+- The counts in `wanted`, `cabins`, `capacity` and `withdrawn`.
 - That no cabin touches one that's held at the grip test.
 - That a held cabin is emptied in a storm.
-- The real-time clock, clients that act at once, the limits on a line and on silence, and on the built server, the longest queues and `server_full`.
+- The real-time clock, clients that act at once, the limits on a line and on silence, and on the built server, the longest queues, a whole fleet wearing out and `server_full`.
 
 Overflow in the odometer and the counters is checked at run time.
