@@ -1,7 +1,7 @@
 # Notes
 
 ## Open questions about the spec
-None.
+- **What should `pull` do if riders have already boarded?** The ticket gives `ok` for a cabin anywhere on a departure platform, and doesn't mention riders, who board 15 s before the launch at full speed. Garaging them would break rule 3 and SPEC.md, and putting them off at once would break rule 9. So such a `pull` gets `error occupied` and changes nothing, and `withdraw` still works, though it sends them along the line in that cabin. Should they instead step off and queue again, as a held cabin's riders do? That needs an exception to rule 9, and a word on whether it takes time.
 
 ## Rules that must always hold
 1. A cabin whose grip fails its test stops the lift, and doesn't leave the station.
@@ -13,6 +13,8 @@ None.
 7. Nobody boards a withdrawn cabin, and it never leaves a garage until it's restored. Every worn cabin is withdrawn.
 8. If nothing changes and no other grip fails, a withdrawn cabin enters a garage, empty, at the very second that `garage_in` gave.
 9. A withdrawal never stops or slows the rope, or changes when anyone aboard gets off.
+10. Once `pull` has answered `ok`, that cabin isn't launched until it's restored.
+11. A pull never stops or slows the rope, and every other cabin on that platform keeps its launch.
 
 ## Other rules
 - The protocol, sizes, speeds and wind limits are those in README.md.
@@ -31,7 +33,10 @@ None.
 - Only `repair` clears a faulty mark. Raising the force with `grip` doesn't.
 - Riders who step off a held cabin count as having left, and as boarding again later. They rejoin the queue even if it's full.
 - A held cabin is emptied and garaged in any wind, but `stop` pauses that.
-- A withdrawn cabin is garaged at the next switch that it comes to. One on a departure platform keeps its riders and its launch, and takes its test first.
+- Unless it's pulled, a withdrawn cabin is garaged at the next switch that it comes to. One on a departure platform keeps its riders and its launch, and takes its test first.
+- `pull` puts an empty cabin from a departure platform in that station's garage at once, in any state or wind, and withdraws it. It takes no test, so it keeps its reading and isn't marked faulty.
+- A pulled cabin's launch goes unused, and the station spaces its next launch as if it had been used. So with one cabin running, the spare can be most of a lap behind, even if the pulled one is restored at once.
+- A cabin that isn't on a departure platform gets `not_departing` from `pull`, whether or not it has riders.
 - `garage_in` supposes that a cabin will pass a test that it hasn't taken yet, since the lift doesn't know a grip's force until then.
 - Only `restore` ends a withdrawal, and it refuses a faulty or worn cabin, even a faulty one that isn't withdrawn. Neither `repair` nor a lower wear limit ends one.
 - Each test, passed or failed, records the force that it found as the cabin's reading. Only `repair` clears that.
