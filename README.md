@@ -41,6 +41,8 @@ A cabin that fails is marked faulty and held, and the lift stops. After `start`,
 
 Nobody boards a cabin that's been withdrawn. It carries on to the next switch, where its riders step off as usual, and stays in that garage until it's restored. If it's already on a departure platform, it takes its test and is garaged at the far station. Once it's garaged, a spare is fed into the first gap that has room.
 
+An empty cabin on a departure platform can instead be pulled back into that station's garage, at once and in any state or wind. That withdraws it. It takes no grip test, and its launch goes unused. Once riders have boarded it, `pull` is refused, since nobody may be garaged or put off early.
+
 Each test records the force that it found as the cabin's reading. A cabin is worn while that's at least 80 and under the wear limit. It's withdrawn as soon as a test or a raised limit makes it worn, but its grip still passes.
 
 | Wind, km/h | Rope, m/s | Boarding |
@@ -59,6 +61,7 @@ Each command is one line of at most 256 bytes, and isn't run until its newline a
 | `stop`, `start` | Stops the lift, or lets it run again after a stop or a failed grip |
 | `repair ID` | Gives a garaged cabin (1 to 64) a new grip, and clears its faulty mark and its reading |
 | `withdraw ID` | Takes a cabin out of service without stopping the lift, wherever it is |
+| `pull ID` | Moves an empty cabin from a departure platform to that station's garage at once, and withdraws it |
 | `restore ID` | Ends a cabin's withdrawal. Nothing else does, not even `repair` |
 | `wear_limit PERCENT` | Sets the reading under which a cabin is worn, 80 to 100. It begins at 80 |
 | `status` | Replies with the `lift` line |
@@ -68,7 +71,7 @@ Each command is one line of at most 256 bytes, and isn't run until its newline a
 | `grip ID PERCENT` | Sets a grip's force, 0 to 100. The lift finds out at its next test |
 | `advance SECONDS` | Runs 0 to 3600 seconds at once |
 
-The errors `out_of_range`, `queue_full`, `not_in_garage` and `needs_repair` (for restoring a faulty or worn cabin) change nothing. `bad_command`, `line_too_long` and `server_full` close the connection, as does a minute's silence.
+The errors `out_of_range`, `queue_full`, `not_in_garage`, `needs_repair` (for restoring a faulty or worn cabin), `not_departing` (for pulling a cabin that isn't on a departure platform) and `occupied` (for pulling one that is, but has riders) change nothing. `bad_command`, `line_too_long` and `server_full` close the connection, as does a minute's silence.
 
 | Field | Means |
 |-|-|

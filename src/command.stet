@@ -17,6 +17,7 @@ pub type Command =
   | grip(CabinIndex, Grip)
   | repair(CabinIndex)
   | withdraw(CabinIndex)
+  | pull(CabinIndex)
   | restore(CabinIndex)
   | wear_limit(WearLimit)
   | stop
@@ -41,6 +42,7 @@ pub fn parse(line: [u8]) -> Command {
     }
     ["repair", id] => :repair(cabin_index(id))
     ["withdraw", id] => :withdraw(cabin_index(id))
+    ["pull", id] => :pull(cabin_index(id))
     ["restore", id] => :restore(cabin_index(id))
     ["wear_limit", force] =>
       :wear_limit(WearLimit.of(number(force)) else fail ParseError.out_of_range)
@@ -86,6 +88,7 @@ expect parse("repair 64") == :repair(63)
 expect parse("repair 0") fails :out_of_range
 expect parse("repair 65") fails :out_of_range
 expect parse("withdraw 1") == :withdraw(0)
+expect parse("pull 64") == :pull(63)
 expect parse("restore 64") == :restore(63)
 expect parse("restore") fails :bad_command
 expect parse("wear_limit 80") == :wear_limit(80)

@@ -20,7 +20,7 @@ import ./wind { Wind, weather }
 pub const max_queue = 1_000_000
 
 pub type Crowd = Int where 0 <= it <= max_queue
-pub type Refusal = queue_full | not_in_garage | needs_repair
+pub type Refusal = queue_full | not_in_garage | needs_repair | not_departing | occupied
 pub type Motion = running | stopped | grip_fault | recovering | wind_hold
 
 pub type Lift {
@@ -379,6 +379,17 @@ pub fn Lift.withdraw(edit self, index: CabinIndex) {
       == if i == index { Cabin { ..old @cabins[i], is_withdrawn: true } } else { old @cabins[i] }
   }
 
+  @cabins[index].is_withdrawn = true
+}
+
+// Pushes a cabin from a departure platform back into that station's garage, and withdraws it. The
+// station's latest booking stands, so the cabin's launch goes unused.
+pub fn Lift.pull(edit self, index: CabinIndex) {
+  if @cabins[index].place is not :departing(_, _) { fail Refusal.not_departing }
+
+  // Riders may neither go into the garage, nor be put off early by a withdrawal.
+  if @cabins[index].riders > 0 { fail Refusal.occupied }
+  @cabins[index].place = :garaged
   @cabins[index].is_withdrawn = true
 }
 

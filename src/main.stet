@@ -23,6 +23,7 @@ claim never uses Lift.add_riders except [talk.run]
 claim never uses Lift.set_grip except [talk.run]
 claim never uses Lift.repair except [talk.run]
 claim never uses Lift.withdraw except [talk.run]
+claim never uses Lift.pull except [talk.run]
 claim never uses Lift.restore except [talk.run]
 claim never uses Lift.set_wear_limit except [talk.run]
 claim never uses Lift.stop except [talk.run]

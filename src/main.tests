@@ -149,6 +149,29 @@ test "a faulty cabin can't be restored, and the connection stays open" with scen
   })
 }
 
+test "only a cabin on a departure platform is pulled, and the connection stays open"
+    with scenarios {
+  with_server(() => {
+    expect send("a", "pull 0\npull 65\n") == "error out_of_range\n".repeat(2)
+    expect send("a", "pull 1\n") == "error not_departing\n"
+    expect send("a", "capacity 48\nadvance 60\npull 1\n") == "ok\nok\nerror not_departing\n"
+    expect cabin_line(1).contains(" place=uphill ")
+    expect send("a", "advance 220\npull 1\n") == "ok\nerror not_departing\n"
+    expect cabin_line(1).contains(" place=mountain_arrival ")
+    expect send("a", "status\n").ends_with(" withdrawn=0\n")
+    expect send("a", "pull\n") == "error bad_command\n"
+  })
+}
+
+test "a cabin with riders can't be pulled, and the connection stays open" with scenarios {
+  with_server(() => {
+    expect send("a", "capacity 48\nriders valley 1\nadvance 16\n") == "ok\n".repeat(3)
+    before = send("a", "poll\n")
+    expect send("a", "pull 1\n") == "error occupied\n"
+    expect send("a", "poll\n") == before
+  })
+}
+
 test "clients that add riders at once can't overfill a queue" with scenarios {
   with_server(() => {
     replies = simulate(only: [], () => {

@@ -42,6 +42,7 @@ fn run(request: Command) -> Text {
   claim before Lift.set_grip(_, index, grip) { request == :grip(index, grip) }
   claim before Lift.repair(_, index) { request == :repair(index) }
   claim before Lift.withdraw(_, index) { request == :withdraw(index) }
+  claim before Lift.pull(_, index) { request == :pull(index) }
   claim before Lift.restore(_, index) { request == :restore(index) }
   claim before Lift.set_wear_limit(_, limit) { request == :wear_limit(limit) }
   claim before Lift.stop(_) { request is :stop }
@@ -58,6 +59,7 @@ fn run(request: Command) -> Text {
       :grip(_, _) => Lift.set_grip called
       :repair(_) => Lift.repair called
       :withdraw(_) => Lift.withdraw called
+      :pull(_) => Lift.pull called
       :restore(_) => Lift.restore called
       :wear_limit(_) => Lift.set_wear_limit called
       :stop => Lift.stop called
@@ -77,6 +79,7 @@ fn run(request: Command) -> Text {
     :grip(index, grip) => shared_state.change(Shared, (lift, _) => lift.set_grip(index, grip))
     :repair(index) => shared_state.change(Shared, (lift, _) => lift.repair(index))
     :withdraw(index) => shared_state.change(Shared, (lift, _) => lift.withdraw(index))
+    :pull(index) => shared_state.change(Shared, (lift, _) => lift.pull(index))
     :restore(index) => shared_state.change(Shared, (lift, _) => lift.restore(index))
     :wear_limit(limit) => shared_state.change(Shared, (lift, _) => lift.set_wear_limit(limit))
     :stop => shared_state.change(Shared, (lift, _) => lift.stop())

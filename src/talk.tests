@@ -570,3 +570,95 @@ test "a raised limit withdraws a garaged cabin by its reading, until it's repair
   order(["repair 1", "restore 1", "wear_limit 100"])
   expect_lift("withdrawn=0")
 }
+
+test "a cabin that's pulled in the valley is in that garage at once, and can be restored" {
+  order(["capacity 48", "advance 5", "pull 1"])
+  expect_lift("time=5 state=running speed=5 capacity=0 cabins=0 wanted=1 withdrawn=1")
+  expect cabin_line(1)
+    == "cabin id=1 place=valley_garage at=0.00 riders=0 faulty=no tested=none withdrawn=yes garage_in=0"
+  expect ask("pull 1") fails :not_departing
+  order(["restore 1"])
+  expect_cabin(1, "withdrawn=no garage_in=none")
+}
+
+test "a cabin that's pulled on the mountain is in that garage, with its reading" {
+  order(["capacity 48", "advance 300"])
+  expect_cabin(1, "place=mountain_departure at=8.16")
+  order(["pull 1"])
+  expect_cabin(1, "place=mountain_garage tested=100 withdrawn=yes garage_in=0")
+}
+
+test "a cabin that's pulled just before a test that it would fail doesn't take it" {
+  order(["grip 1 60", "capacity 48", "advance 30"])
+  expect_cabin(1, "place=valley_departure at=24.83")
+  order(["pull 1", "advance 60"])
+  expect_lift("state=running")
+  expect_cabin(1, "place=valley_garage faulty=no tested=none withdrawn=yes")
+
+  order(["repair 1"])
+  expect_cabin(1, "place=valley_garage withdrawn=yes")
+}
+
+test "a cabin that's already withdrawn can be pulled, on a stopped lift" {
+  order(["capacity 48", "advance 5", "withdraw 1", "stop"])
+  expect_cabin(1, "garage_in=286")
+  order(["pull 1"])
+  expect_cabin(1, "place=valley_garage garage_in=0")
+  expect_lift("state=stopped cabins=0 withdrawn=1")
+}
+
+test "the others keep their launches after a pull, and a spare makes up the capacity" {
+  order(["capacity 1200", "advance 60", "pull 3"])
+  expect_lift("capacity=144 cabins=3 wanted=25")
+  order(["advance 60"])
+  for (id, at) in [(1, "449.00"), (2, "329.00"), (4, "89.00")] {
+    expect_cabin(id, "place=uphill at={at}")
+  }
+
+  order(["advance 3600", "advance 3600"])
+  expect_lift("capacity=1200 cabins=25")
+  expect_cabin(3, "place=valley_garage")
+}
+
+test "a cabin that's held at the grip test can't be pulled" {
+  order(["grip 1 60", "capacity 48", "advance 40"])
+  expect ask("pull 1") fails :not_departing
+  expect_lift("state=grip_fault")
+  expect_cabin(1, "place=valley_grip_test faulty=yes tested=60 withdrawn=no")
+}
+
+test "a cabin behind a held one can be pulled, and the lift's state stays as it was" {
+  (lines, state) = each(
+    ("wind 0", "grip_fault"),
+    ("start", "recovering"),
+    ("start,advance 1,wind 70", "running"),
+    ("start,advance 1,wind 90", "wind_hold"),
+  )
+  order(["grip 1 60", "capacity 2880", "advance 40"] + lines.split(',').list())
+  order(["pull 2"])
+  expect_lift("state={state}")
+  expect_cabin(2, "place=valley_garage withdrawn=yes")
+}
+
+test "a pulled cabin's launch goes unused, and a spare takes the one a lap later" {
+  open()
+  order(["advance 15", "pull 1", "advance 45"])
+  expect_lift("cabins=0 valley_queue=20 boarded=0")
+  order(["advance 600"])
+  expect_cabin(2, "place=uphill at=149.00 riders=8")
+}
+
+test "riders who have boarded aren't pulled, and get off at the far station on time" {
+  open()
+  order(["advance 16"])
+  if each(false, true) { order(["withdraw 1"]) }
+  expect_cabin(1, "place=valley_departure riders=8")
+  expect_lift("clear_in=275")
+  expect ask("pull 1") fails :occupied
+
+  order(["advance 274"])
+  expect_cabin(1, "place=mountain_arrival riders=8")
+  expect ask("pull 1") fails :not_departing
+  order(["advance 1"])
+  expect_lift("alighted=8 empty=yes")
+}
