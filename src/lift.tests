@@ -136,6 +136,33 @@ test "a bunch that's left by withdrawals spreads out within two hours" (
   expect_to_settle(edit lift, kept, within: 7200)
 }
 
+// The cabins that are kept pass the valley's departure platform one after another. Each of the
+// others is then pulled at its next station, and the two hours begin at the last pull.
+test "a bunch that's left by pulls spreads out within two hours" (
+  from: CabinCount,
+  wait: u16,
+  size: u8,
+) {
+  var lift = running_with(from)
+  lift.request_capacity(2880)
+  lift.advance(wait % 1200)
+  count = 1 + size % 16
+  var kept = Set<Int>()
+  while lift.withdrawn() < 64 - count {
+    lift.advance(1)
+    for index in 0..64 {
+      if lift.cabins[index].place is not :departing(_, _) or kept.has(index) { continue }
+      if kept.size == count {
+        lift.pull(index)
+      } else if lift.cabins[index].station is :valley {
+        kept.add(index)
+      }
+    }
+  }
+
+  expect_to_settle(edit lift, count, within: 7200)
+}
+
 test "with queues at both ends, the lift carries the capacity that was asked for" {
   capacity = each(48, 1000, 2880)
   var lift = Lift.new()

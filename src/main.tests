@@ -195,6 +195,23 @@ test "a restore that races a raised wear limit can't leave a worn cabin in servi
   })
 }
 
+test "pulls that race each other and the boarding never garage a rider" with scenarios {
+  with_server(() => {
+    expect send("a", "capacity 48\nriders valley 8\nadvance 15\n") == "ok\n".repeat(3)
+    lines = ["pull 1\n", "pull 1\n", "advance 1\n"]
+    replies = simulate(only: [], () => tasks.map_index(3, i => send("client-{i}", lines[i])))
+
+    expect replies[2] == "ok\n"
+    if send("a", "status\n").contains(" boarded=0 ") {
+      expect replies[..2].sorted() == ["error not_departing\n", "ok\n"]
+      expect cabin_line(1).contains(" place=valley_garage at=0.00 riders=0 ")
+    } else {
+      expect replies[..2] == ["error occupied\n", "error occupied\n"]
+      expect cabin_line(1).contains(" place=valley_departure at=13.16 riders=8 ")
+    }
+  })
+}
+
 test "the lift runs in real time with no client, and advance skips ahead" with scenarios {
   with_real_time_server(() => {
     wait(100.5s)

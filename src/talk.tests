@@ -53,6 +53,8 @@ fn SeenCabin.is_on_rope(self) -> Bool { @place.ends_with("hill") }
 
 fn SeenCabin.is_garaged(self) -> Bool { @place.ends_with("garage") }
 
+fn SeenCabin.is_departing(self) -> Bool { @place.ends_with("departure") }
+
 fn Poll.is_worn(self, cabin: SeenCabin) -> Bool {
   cabin.tested is some(force) and 80 <= force < number(@status, "wear_limit")
 }
@@ -124,17 +126,56 @@ fn Day.set_grip(edit self, id: Int, force: Int) {
   @forces[id - 1] = force
 }
 
-// Withdraws, restores or wears a few cabins in a row, or changes the wear limit.
+// Tries a pull, and checks its reply and all that it does to the cabins.
+fn expect_pull(id: Int) {
+  before = poll()
+  was = before.cabins[id - 1]
+  request = command.parse("pull {id}")
+  reply = run(request) catch refusal { refusal.name }
+  after = poll()
+  if not was.is_departing() or was.riders > 0 {
+    expect reply == if was.is_departing() { "occupied" } else { "not_departing" }
+    expect after == before
+    return
+  }
+
+  expect reply == "ok"
+  after.expect_safe()
+  var cabins = copy before.cabins
+  garage = was.place.replace("departure", "garage")
+  cabins[id - 1] = SeenCabin { ..was, place: garage, cm: 0, is_withdrawn: true, garage_in: 0 }
+  expect after.cabins == cabins
+  for name in "time state speed valley_queue mountain_queue boarded alighted clear_in".words() {
+    expect field(after.status, name) == field(before.status, name)
+  }
+}
+
+// Tries to pull about half of the cabins on the departure platforms, and restores some at once.
+fn Day.pull_some(edit self) {
+  for index, cabin in poll().cabins {
+    if not cabin.is_departing() or @rng.below(2) == 0 { continue }
+    expect_pull(index + 1)
+    if @rng.below(2) == 0 {
+      _ = ask("restore {index + 1}") catch :needs_repair { continue }
+    }
+  }
+}
+
+// Withdraws, pulls, restores or wears a few cabins, or changes the wear limit.
 fn Day.send_mechanic(edit self) {
   first = 1 + @rng.below(64)
   last = min(first + @rng.below(8), 64)
-  match @rng.below(6) {
+  match @rng.below(7) {
     0 => for id in first..=last { _ = ask("withdraw {id}") }
     1..=3 => for id in first..=last {
       _ = ask("restore {id}") catch :needs_repair { continue }
     }
     4 => for id in first..=last {
       if not @weak.has(id) { @set_grip(id, 80 + @rng.below(21)) }
+    }
+    5 => {
+      expect_pull(first)
+      @pull_some()
     }
     else => _ = ask("wear_limit {80 + @rng.below(21)}")
   }
