@@ -99,7 +99,7 @@ A gap runs from one launch to the next. These are the limits, in a calm with no 
 | The next change of capacity, once that lap is done | An hour, or 75 minutes if it's to two cabins |
 | Any other run of changes, faults, withdrawals and wind | Two hours, from when the last withdrawn cabin is garaged |
 
-Stations can only close a hole by 100 m in each half lap. The slowest case that a search found takes just over 116 minutes: failed grips or a cut in capacity leave only one bunch of about eight cabins, 50 m apart.
+Stations can only close a hole by 100 m in each half lap. The slowest case that a search found takes 117 minutes: pulls leave only one bunch of nine cabins, 50 m apart. Failed grips or a cut in capacity can be nearly as slow.
 
 ## What's proved, and what's tested
 Proved of the simulated lift, for any sequence of commands (src/lift.stet, with terms from src/ride.stet, src/traffic.stet and src/upkeep.stet):

@@ -138,15 +138,10 @@ test "a bunch that's left by withdrawals spreads out within two hours" (
 
 // The cabins that are kept pass the valley's departure platform one after another. Each of the
 // others is then pulled at its next station, and the two hours begin at the last pull.
-test "a bunch that's left by pulls spreads out within two hours" (
-  from: CabinCount,
-  wait: u16,
-  size: u8,
-) {
+fn expect_pulls_to_settle(from: CabinCount, wait: Int, count: Int) {
   var lift = running_with(from)
   lift.request_capacity(2880)
-  lift.advance(wait % 1200)
-  count = 1 + size % 16
+  lift.advance(wait)
   var kept = Set<Int>()
   while lift.withdrawn() < 64 - count {
     lift.advance(1)
@@ -161,6 +156,19 @@ test "a bunch that's left by pulls spreads out within two hours" (
   }
 
   expect_to_settle(edit lift, count, within: 7200)
+}
+
+test "a bunch that's left by pulls spreads out within two hours" (
+  from: CabinCount,
+  wait: u16,
+  size: u8,
+) {
+  expect_pulls_to_settle(from, wait % 1200, 1 + size % 16)
+}
+
+// A bunch of nine takes 117 minutes, which is the slowest case that a search found.
+test "a bunch that's left by pulling the rest of a full line spreads out within two hours" {
+  expect_pulls_to_settle(60, 162, each(2..=16))
 }
 
 test "with queues at both ends, the lift carries the capacity that was asked for" {
