@@ -83,6 +83,27 @@ fn wear_out_the_whole_fleet(port: net.Port) {
   client.expect_status(" capacity=2880 cabins=60 wanted=60 ")
 }
 
+// The line is full and the queues are long. Each cabin is pulled once it's empty on a departure
+// platform, which takes half a lap. The four spares each wait for an even gap, 1,250 s in all.
+fn pull_the_whole_fleet(port: net.Port) {
+  var client = Client(port), pulled = 0
+  for _ in 0..360 {
+    for id in 1..=64 {
+      match client.ask("pull {id}") {
+        "ok" => pulled += 1
+        "error not_departing" | "error occupied" => {}
+        else => panic("pull {id} got a wrong reply")
+      }
+    }
+
+    client.order("advance 5")
+  }
+
+  if pulled != 64 { panic("{pulled} cabins were pulled") }
+  client.expect_status(" state=running speed=5 wind=0 requested=2880 capacity=0 cabins=0 wanted=0 ")
+  client.expect_status(" aboard=0 empty=yes clear_in=0 wear_limit=100 withdrawn=64")
+}
+
 // The server has files for fewer than 64 clients. One more is turned away, and the others carry on.
 fn fill_the_server(port: net.Port) {
   var clients = List<Client>()
@@ -127,6 +148,7 @@ fn main() {
     carry_the_longest_queues(port)
     poll_from_many_clients(port)
     wear_out_the_whole_fleet(port)
+    pull_the_whole_fleet(port)
   })
 
   if Process.system() is not :windows {
