@@ -67,8 +67,9 @@ pub type Lift {
     every i in 0..fleet_size { seconds_left(self, i) == seconds_left(old self, i) }
   }
 
-  // Nor does anything else change how long a cabin would take to reach a garage.
-  claim every pub method except [advance, set_wind] {
+  // Nor does anything else change how long a cabin would take to reach a garage. `pull` claims that
+  // of every cabin but its own.
+  claim every pub method except [advance, set_wind, pull] {
     every i in 0..fleet_size { garage_seconds(self, i) == garage_seconds(old self, i) }
   }
 
@@ -161,7 +162,7 @@ pub type Lift {
   }
 
   // The lift only withdraws a cabin by itself when a test finds its grip worn.
-  claim every method except [withdraw, set_wear_limit] {
+  claim every method except [withdraw, pull, set_wear_limit] {
     every i in 0..fleet_size {
       if @cabins[i].is_withdrawn and not old @cabins[i].is_withdrawn {
         @cabins[i].reading == @cabins[i].grip and is_worn(@cabins[i], @wear_limit)
@@ -385,6 +386,23 @@ pub fn Lift.withdraw(edit self, index: CabinIndex) {
 // Pushes a cabin from a departure platform back into that station's garage, and withdraws it. The
 // station's latest booking stands, so the cabin's launch goes unused.
 pub fn Lift.pull(edit self, index: CabinIndex) {
+  // Any empty cabin on a departure platform can be pulled, and nothing else is changed.
+  claim fails == (old @cabins[index].place is not :departing(_, _) or old @cabins[index].riders > 0)
+  claim self == Lift { ..old self, cabins: @cabins }
+  claim every i in 0..fleet_size {
+    if succeeds and i == index {
+      @cabins[i] == Cabin { ..old @cabins[i], place: :garaged, is_withdrawn: true }
+    } else {
+      @cabins[i] == old @cabins[i]
+    }
+  }
+
+  // It neither stops nor slows the rope, and no other cabin is garaged sooner or later for it.
+  claim @motion() == (old self).motion() and @speed() == (old self).speed()
+  claim every i in 0..fleet_size {
+    (succeeds and i == index) or garage_seconds(self, i) == garage_seconds(old self, i)
+  }
+
   if @cabins[index].place is not :departing(_, _) { fail Refusal.not_departing }
 
   // Riders may neither go into the garage, nor be put off early by a withdrawal.
