@@ -39,7 +39,7 @@ It has 64 cabins, each 2 m long with 8 seats, and a `valley` and a `mountain` st
 
 A cabin that fails is marked faulty and held, and the lift stops. After `start`, its riders step off, one a second, and queue again. Then it goes to the garage, the rope moves, and a spare is fed in.
 
-Nobody boards a cabin that's been withdrawn. It carries on to the next switch, where its riders step off as usual, and stays in that garage until it's restored. If it's already on a departure platform, it takes its test and is garaged at the far station. Once it's garaged, a spare is fed into the first gap that has room.
+Nobody boards a cabin that's been withdrawn. It carries on to the next switch, where its riders step off as usual, and stays in that garage until it's restored. If it's already on a departure platform and isn't pulled, it takes its test and is garaged at the far station. Once it's garaged, a spare is fed into the first gap that has room.
 
 An empty cabin on a departure platform can instead be pulled back into that station's garage, at once and in any state or wind. That withdraws it. It takes no grip test, and its launch goes unused. Once riders have boarded it, `pull` is refused, since nobody may be garaged or put off early.
 
@@ -97,7 +97,7 @@ A gap runs from one launch to the next. These are the limits, in a calm with no 
 |-|-|
 | A new lift is asked for a capacity | 10 minutes, which is one lap |
 | The next change of capacity, once that lap is done | An hour, or 75 minutes if it's to two cabins |
-| Any other run of changes, faults, withdrawals and wind | Two hours, from when the last withdrawn cabin is garaged |
+| Any other run of changes, faults, withdrawals, pulls and wind | Two hours, from when the last withdrawn cabin is garaged |
 
 Stations can only close a hole by 100 m in each half lap. The slowest case that a search found takes 117 minutes: pulls leave only one bunch of nine cabins, 50 m apart. Failed grips or a cut in capacity can be nearly as slow.
 
@@ -110,20 +110,21 @@ Proved of the simulated lift, for any sequence of commands (src/lift.stet, with 
 - **Garages.** A cabin in a garage never has a rider.
 - **Leaving a cabin.** Riders stay in their cabin until the end of the far station's arrival platform. The only other way off is from a cabin that's held at the grip test where they boarded, one a second at most.
 - **Empty.** The riders in the cabins number those who boarded less those who alighted, and the lift counts as empty exactly when that's none. Nobody boards from a gale up, or at a capacity of 0.
-- **`clear_in`.** Everyone on board is off in that time, and the last of them at that very second, while others go on boarding. That's so as long as the lift is started, a storm eases to a gale at once, any other wind stays in its row of the table, and no stop or failed grip follows. Other commands may come meanwhile, including those that withdraw cabins.
+- **`clear_in`.** Everyone on board is off in that time, and the last of them at that very second, while others go on boarding. That's so as long as the lift is started, a storm eases to a gale at once, any other wind stays in its row of the table, and no stop or failed grip follows. Other commands may come meanwhile, including those that withdraw or pull cabins.
 - **Withdrawals.** `withdraw` marks the cabin that it names, and changes nothing else. Until that cabin is restored, nobody boards it and it never leaves a garage. Only `restore` ends a withdrawal, and it refuses just the faulty and the worn.
+- **Pulls.** `pull` takes just the empty cabins that are on a departure platform. It puts the one that it names in that station's garage and withdraws it, so it isn't launched until it's restored. It changes nothing else, including that cabin's reading and mark, the rope's speed and every other cabin's launch. A refused `pull` changes nothing.
 - **Wear.** Each test records the grip's force as the cabin's reading, and `repair` clears it. Every worn cabin is withdrawn. The lift withdraws no other by itself.
-- **`garage_in`.** A withdrawn cabin enters a garage, empty, at that very second, on the same terms as `clear_in` and as long as it isn't restored. Its own grip failing counts as a failed grip.
+- **`garage_in`.** A withdrawn cabin enters a garage, empty, at that very second, on the same terms as `clear_in` and as long as it isn't restored or pulled. Its own grip failing counts as a failed grip.
 
 The proofs are about the lift's methods, and take most of its dimensions from the code's constants. Of the protocol, they only show that a command, once it's been read, calls its own method with its own numbers, and that nothing else calls those methods but the clock, which advances time (src/talk.stet and src/main.stet).
 
 Only tested:
-- Reading commands and writing replies, including each cabin's `at` and the `state`. Random days check the rules on grips, spacing, garages, riders, withdrawals, wear and both forecasts again from the replies alone, with the numbers on this page.
-- That the lift carries the capacity asked for, and the limits on evening out. All 3,721 changes from one fleet to another are tried at the end of the first lap, and a sample at other moments. The two hours are tried on bunches, after runs of failed grips or withdrawals, and after random days.
+- Reading commands and writing replies, including each cabin's `at`, the `state` and which error a refused `pull` gets. Random days check the rules on grips, spacing, garages, riders, withdrawals, pulls, wear and both forecasts again from the replies alone, with the numbers on this page.
+- That the lift carries the capacity asked for, and the limits on evening out. All 3,721 changes from one fleet to another are tried at the end of the first lap, and a sample at other moments. The two hours are tried on bunches, after runs of failed grips, withdrawals or pulls, and after random days.
 - That waiting riders do board, that the queues account for them, and which cabins are fed in or put away, including when a spare replaces a withdrawn one.
 - The counts in `wanted`, `cabins`, `capacity` and `withdrawn`.
 - That no cabin touches one that's held at the grip test.
 - That a held cabin is emptied in a storm.
-- The real-time clock, clients that act at once, the limits on a line and on silence, and on the built server, the longest queues, a whole fleet wearing out and `server_full`.
+- The real-time clock, clients that act at once, the limits on a line and on silence, and on the built server, the longest queues, a whole fleet wearing out or being pulled, and `server_full`.
 
 Overflow in the odometer and the counters is checked at run time.
