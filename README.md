@@ -103,23 +103,23 @@ Stations can only close a hole by 100 m in each half lap. The slowest case that 
 
 ## What's proved, and what's tested
 Proved of the simulated lift, for any sequence of commands (src/lift.stet, with terms from src/ride.stet, src/traffic.stet and src/upkeep.stet):
-- **Grips.** A cabin with a weak grip is never launched. One that comes to its test is held, is marked faulty and stops the lift, and a sound one is launched. The rope doesn't move while a cabin is held.
-- **Marks.** Only `repair` clears a faulty mark, and only on the garaged cabin that it names. Until then, the cabin is held or garaged in the station where it failed.
-- **Stops.** `stop` and a failed grip stop the lift, and nothing else does. Only `start` undoes that. Unless it's stopped or a cabin is held, the rope moves at the speed in the table of winds, whatever the capacity and whichever cabins are withdrawn.
+- **Grips.** A cabin whose grip is under 80% is never launched. At its test, it's held and marked faulty, and the lift stops. Any other cabin that comes to its test is launched. The rope doesn't move while a cabin is held.
+- **Faulty marks.** Only `repair` clears a faulty mark, and only on the garaged cabin that it names. Until then, the cabin is held or garaged in the station where it failed.
+- **Stops.** After `stop` or a failed grip, the lift stands still until `start`. Nothing else makes it wait for `start`. Unless it's waiting or a cabin is held, the rope has the speed in the table of winds, which is 0 in a storm. The capacity and withdrawals make no difference to that.
 - **Spacing.** Two cabins on the same line are never closer than 50 m, which is a full line's gap and 10 m over the minimum spacing. Cabins on the platforms never touch.
 - **Garages.** A cabin in a garage never has a rider.
 - **Leaving a cabin.** Riders stay in their cabin until the end of the far station's arrival platform. The only other way off is from a cabin that's held at the grip test where they boarded, one a second at most.
-- **Empty.** The riders in the cabins number those who boarded less those who alighted, and the lift counts as empty exactly when that's none. Nobody boards from a gale up, or at a capacity of 0.
-- **`clear_in`.** Everyone on board is off in that time, and the last of them at that very second, while others go on boarding. That's so as long as the lift is started, a storm eases to a gale at once, any other wind stays in its row of the table, and no stop or failed grip follows. Other commands may come meanwhile, including those that withdraw or pull cabins.
-- **Withdrawals.** `withdraw` marks the cabin that it names, and changes nothing else. Until that cabin is restored, nobody boards it and it never leaves a garage. Only `restore` ends a withdrawal, and it refuses just the faulty and the worn.
-- **Pulls.** `pull` takes just the empty cabins that are on a departure platform. It puts the one that it names in that station's garage and withdraws it, so it isn't launched until it's restored. It changes nothing else, including that cabin's reading and mark, the rope's speed and every other cabin's launch. A refused `pull` changes nothing.
+- **Empty.** The riders in the cabins number those who boarded less those who alighted, and the lift counts as empty exactly when that's none. Nobody boards in a wind of 70 or more, or while the capacity asked for is 0.
+- **`clear_in`.** Everyone on board is off in that time, and the last of them at that very second, while others go on boarding. That holds if no stop or failed grip follows, and the wind stays in its row of the table. A stopped lift has to be started at once, and a wind of 90 or more has to drop at once to the row of 70 to 89. Other commands may come meanwhile, including those that withdraw or pull cabins.
+- **Withdrawals.** `withdraw` withdraws the cabin that it names, and changes nothing else. Until that cabin is restored, nobody boards it and it never leaves a garage. Only `restore` ends a withdrawal, and it refuses every faulty or worn cabin, and no other.
+- **Pulls.** `pull` works on any empty cabin on a departure platform, and on no other. The cabin goes into that station's garage and is withdrawn, so it isn't launched until it's restored. It keeps its reading, and isn't marked faulty. The rope keeps its speed, and the other cabins on the departure platforms keep their launches. Later launches may shift as the gaps even out. A refused `pull` changes nothing.
 - **Wear.** Each test records the grip's force as the cabin's reading, and `repair` clears it. Every worn cabin is withdrawn. The lift withdraws no other by itself.
 - **`garage_in`.** A withdrawn cabin enters a garage, empty, at that very second, on the same terms as `clear_in` and as long as it isn't restored or pulled. Its own grip failing counts as a failed grip.
 
-The proofs are about the lift's methods, and take most of its dimensions from the code's constants. Of the protocol, they only show that a command, once it's been read, calls its own method with its own numbers, and that nothing else calls those methods but the clock, which advances time (src/talk.stet and src/main.stet).
+The proofs are about what the lift does, and not about what a client is told. They take most of its dimensions from the code's constants. Of the protocol, they only show that each command, once it's been read, reaches the lift with its own numbers, and that only commands and the clock act on the lift (src/talk.stet and src/main.stet).
 
 Only tested:
-- Reading commands and writing replies, including each cabin's `at`, the `state` and which error a refused `pull` gets. Random days check the rules on grips, spacing, garages, riders, withdrawals, pulls, wear and both forecasts again from the replies alone, with the numbers on this page.
+- Reading commands and writing replies. That includes every field of a poll, and that a refused command, such as a `pull`, gets its error and not `ok`. Random days check the rules on grips, spacing, garages, riders, withdrawals, pulls, wear and both forecasts again from the replies alone, with the numbers on this page.
 - That the lift carries the capacity asked for, and the limits on evening out. All 3,721 changes from one fleet to another are tried at the end of the first lap, and a sample at other moments. The two hours are tried on bunches, after runs of failed grips, withdrawals or pulls, and after random days.
 - That waiting riders do board, that the queues account for them, and which cabins are fed in or put away, including when a spare replaces a withdrawn one.
 - The counts in `wanted`, `cabins`, `capacity` and `withdrawn`.
