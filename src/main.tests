@@ -74,6 +74,15 @@ test "a minute's silence closes the connection, and the lift carries on" with sc
   })
 }
 
+test "a stop after an hour's silence is run" with scenarios {
+  with_server(() => {
+    expect send("desk", "capacity 48\n") == "ok\n"
+    wait(1h)
+    expect send("desk", "stop\n") == "ok\n"
+    expect send("desk", "status\n").contains(" state=stopped ")
+  })
+}
+
 test "closing brings everyone off, and the status counts down to empty" with scenarios {
   with_server(() => {
     expect send("a", "capacity 2880\nriders valley 20\nadvance 20\ncapacity 0\n")
