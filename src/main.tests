@@ -83,6 +83,21 @@ test "a stop after an hour's silence is run" with scenarios {
   })
 }
 
+// The longest is 18 hours. A pause within a line is kept under the minute that's allowed there.
+test "no silence before or between lines loses a command" (pauses: List<(u16, u8)>) with scenarios {
+  with_server(() => {
+    expect send("desk", "") == ""
+    for (between_lines, within_line) in pauses {
+      wait(Duration.from_seconds(between_lines))
+      expect send("desk", "adva") == ""
+      wait(Duration.from_seconds(within_line % 58))
+      expect send("desk", "nce 1\n") == "ok\n"
+    }
+
+    expect send("desk", "status\n").starts_with("lift time={pauses.size} ")
+  })
+}
+
 test "closing brings everyone off, and the status counts down to empty" with scenarios {
   with_server(() => {
     expect send("a", "capacity 2880\nriders valley 20\nadvance 20\ncapacity 0\n")

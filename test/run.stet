@@ -104,7 +104,8 @@ fn pull_the_whole_fleet(port: net.Port) {
   client.expect_status(" aboard=0 empty=yes clear_in=0 wear_limit=100 withdrawn=64")
 }
 
-// The server has files for fewer than 64 clients. One more is turned away, and the others carry on.
+// The server has files for fewer than 64 clients. Newcomers are turned away, and the others carry
+// on, even once they've been silent for longer than the 5 s that an unused connection gets.
 fn fill_the_server(port: net.Port) {
   var clients = List<Client>()
   loop {
@@ -121,6 +122,10 @@ fn fill_the_server(port: net.Port) {
   }
 
   if clients.is_empty() { panic("the server is always full") }
+  _ = tasks.sleep(6s)
+  var newcomer = Client(port)
+  if newcomer.ask("status") != "error server_full" { panic("a newcomer took a client's place") }
+
   admitted = clients.size
   for edit client in clients { client.expect_status(" requested={admitted} ") }
 }
