@@ -65,12 +65,14 @@ test "a line may have 256 bytes" with scenarios {
   with_server(() => { expect send("a", "{"stop".pad_end(256)}\n") == "ok\n" })
 }
 
-test "a minute's silence closes the connection, and the lift carries on" with scenarios {
+test "a line that's left unfinished for a minute closes the connection, and isn't run"
+    with scenarios {
+  (first, second) = each(("capacity 48\n", "stop"), ("capacity 48\nstop", ""))
   with_server(() => {
-    expect send("a", "capacity 48\n") == "ok\n"
-    expect not write_bytes("a", "", 55s).is_closed()
+    expect send("a", first) == "ok\n"
+    expect not write_bytes("a", second, 55s).is_closed()
     expect write_bytes("a", "", 10s).is_closed()
-    expect send("b", "status\n").contains(" requested=48 ")
+    expect send("b", "status\n").contains(" state=running speed=5 wind=0 requested=48 ")
   })
 }
 

@@ -11,6 +11,8 @@ import ./state { Shared }
 const max_line_size = 256
 
 pub const options: listener.Options = listener.Options {
+  idle_timeout: forever,  // A control desk says nothing until it's needed.
+  read_timeout: 60s,      // for the rest of a line
   shutdown_timeout: 4s,
   files_per_connection: 0,
   limits: tasks.Limits { cpu: :per_slice(10s), memory: 1 << 20 },
