@@ -61,6 +61,15 @@ test "a line that isn't a command closes the connection" with scenarios {
   })
 }
 
+test "blank lines are ignored, and the stop behind them is run" with scenarios {
+  with_server(() => {
+    expect send("a", "\n   \n\r\nstop\n") == "ok\n"
+    reply = write_bytes("a", "fly\nstart\n", 1s)
+    expect reply.bytes() == "error bad_command\n" and reply.is_closed()
+    expect send("b", "status\n").contains(" state=stopped ")
+  })
+}
+
 test "a line may have 256 bytes" with scenarios {
   with_server(() => { expect send("a", "{"stop".pad_end(256)}\n") == "ok\n" })
 }
