@@ -1,6 +1,7 @@
 // These tests run the real main on a simulated network and clock.
 import tasks
 import server/scenarios { checkpoint, send_sigterm, wait, write_bytes }
+import ./sessions { Session }
 
 fn with_server(scenario: fn()) {
   scenarios.run(main, settings: ["--listen", "127.0.0.1:8090", "--manual-clock"], scenario)
@@ -67,6 +68,17 @@ test "blank lines are ignored, and the stop behind them is run" with scenarios {
     reply = write_bytes("a", "fly\nstart\n", 1s)
     expect reply.bytes() == "error bad_command\n" and reply.is_closed()
     expect send("b", "status\n").contains(" state=stopped ")
+  })
+}
+
+test "every command before a bad line is run and answered, and nothing else is" (session: Session)
+    with scenarios {
+  with_server(() => {
+    expected = session.outcome()
+    reply = write_bytes("a", session.input(), 1s)
+    expect reply.bytes().utf8_lossy() == expected.replies
+    expect reply.is_closed() == (session.bad_line is not none)
+    expect send("b", "poll\n") == expected.last_poll
   })
 }
 
