@@ -15,12 +15,13 @@
 9. A withdrawal never stops or slows the rope, or changes when anyone aboard gets off.
 10. Once `pull` has answered `ok`, that cabin isn't launched until it's restored.
 11. A pull never stops or slows the rope, and every other cabin on that platform keeps its launch.
-12. No `stop` is lost to silence before it.
+12. No `stop` is lost to silence or a blank line before it.
 
 ## Other rules
 - The protocol, sizes, speeds and wind limits are those in README.md.
 - Every client is trusted. Anyone who can reach the port may send any command, including those meant for tests, and may take every connection.
 - The minute for an unfinished line runs from the last byte that arrived. The connection is then closed with no message, as is one that has never sent anything and loses its place on a full server.
+- The 256 bytes apply to a blank line too, so a longer one gets `line_too_long`.
 - A restart begins a new simulation, with every cabin in the valley garage. Riders, stops, faulty marks, readings, withdrawals and the wear limit are all forgotten.
 - A new lift is running but closed: it has been asked for a capacity of 0.
 - The reported capacity is nominal. Each cabin counts for 48 riders an hour, though some fleets carry a little more: 59 cabins are reported as 2,832 and carry 2,880.

@@ -53,7 +53,7 @@ Each test records the force that it found as the cabin's reading. A cabin is wor
 | 90 and up | 0 | closed |
 
 ## The protocol
-Each command is one line of at most 256 bytes, and isn't run until its newline arrives. Apart from `status` and `poll`, the reply is `ok` or `error CODE`.
+Each command is one line of at most 256 bytes, and isn't run until its newline arrives. Apart from `status` and `poll`, the reply is `ok` or `error CODE`. A line that's empty, or has only spaces and tabs, is ignored and gets no reply.
 
 | Command | Does |
 |-|-|
@@ -71,7 +71,7 @@ Each command is one line of at most 256 bytes, and isn't run until its newline a
 | `grip ID PERCENT` | Sets a grip's force, 0 to 100. The lift finds out at its next test |
 | `advance SECONDS` | Runs 0 to 3600 seconds at once |
 
-The errors `out_of_range`, `queue_full`, `not_in_garage`, `needs_repair` (for restoring a faulty or worn cabin), `not_departing` (for pulling a cabin that isn't on a departure platform) and `occupied` (for pulling one that is, but has riders) change nothing. `bad_command`, `line_too_long` and `server_full` close the connection, as does a line that's left unfinished for a minute.
+The errors `out_of_range`, `queue_full`, `not_in_garage`, `needs_repair` (for restoring a faulty or worn cabin), `not_departing` (for pulling a cabin that isn't on a departure platform) and `occupied` (for pulling one that is, but has riders) change nothing. `bad_command`, `line_too_long` and `server_full` close the connection, as does a line that's left unfinished for a minute. Nothing behind a bad or overlong line is run.
 
 Silence between lines never closes a connection, and one that has sent a command keeps its place even when the server is full. Newcomers then get `server_full`, unless they can take the place of a connection that has never sent anything. So **a control desk should connect early, send a command such as `status`, and stay connected.**
 

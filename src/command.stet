@@ -25,6 +25,9 @@ pub type Command =
 
 pub type ParseError = bad_command | out_of_range
 
+// A blank line is neither a command nor a mistake.
+pub fn is_blank(line: [u8]) -> Bool { line.all(byte => byte is ' ' | '\t') }
+
 pub fn parse(line: [u8]) -> Command {
   text = line.utf8() else fail ParseError.bad_command
   match text.words().list() {

@@ -22,6 +22,7 @@ pub fn handle_connection(edit connection: listener.Connection) {
   loop {
     connection.mark_idle()  // A shutdown doesn't wait for a connection that is between requests.
     line = connection.read_line(max_line_size)
+    if command.is_blank(line) { continue }
     request = command.parse(line) catch e {
       connection.send("error {e.name}\n")
 
