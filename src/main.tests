@@ -1,4 +1,5 @@
 // These tests run the real main on a simulated network and clock.
+import net
 import tasks
 import server/scenarios { checkpoint, send_sigterm, wait, write_bytes }
 import ./sessions { Session }
@@ -14,6 +15,12 @@ fn with_real_time_server(scenario: fn()) {
 // Sends text on the named connection, which stays open, and returns what arrives within a second.
 fn send(connection: Str, text: Str) -> Text {
   write_bytes(connection, text, 1s).bytes().utf8_lossy()
+}
+
+// Sends text in one write on a new connection, and closes that without reading.
+fn send_and_hang_up(text: Str) {
+  net.connect("127.0.0.1", 8090).add(text)
+  wait(1s)
 }
 
 fn cabin_line(id: Int) -> Text { send("poller", "poll\n").lines()[id] }
@@ -79,6 +86,15 @@ test "every command before a bad line is run and answered, and nothing else is" 
     expect reply.bytes().utf8_lossy() == expected.replies
     expect reply.is_closed() == (session.bad_line is not none)
     expect send("b", "poll\n") == expected.last_poll
+  })
+}
+
+test "a whole stop is run though its sender hangs up without reading" with scenarios {
+  (polls, last_line, state) =
+    each((11, "stop\n", "stopped"), (199, "stop\n", "stopped"), (11, "stop", "running"))
+  with_server(() => {
+    send_and_hang_up("poll\n".repeat(polls) + last_line)
+    expect send("b", "status\n").contains(" state={state} ")
   })
 }
 

@@ -31,6 +31,15 @@ fn Client.expect_status(edit self, part: Str) {
   if not status.contains(part) { panic("expected {part} in {status}") }
 }
 
+fn Client.wait_for_status(edit self, part: Str) {
+  for _ in 0..200 {
+    if @ask("status").contains(part) { return }
+    _ = tasks.sleep(50ms)
+  }
+
+  @expect_status(part)
+}
+
 fn check_the_clock(port: net.Port) {
   var client = Client(port)
   before = client.ask("status")
@@ -104,6 +113,17 @@ fn pull_the_whole_fleet(port: net.Port) {
   client.expect_status(" aboard=0 empty=yes clear_in=0 wear_limit=100 withdrawn=64")
 }
 
+// Real sockets show what the system keeps of a connection that's been reset. 199 polls and a stop
+// make README.md's 1,000 bytes.
+fn hang_up_on_a_stop(port: net.Port) {
+  var watcher = Client(port)
+  for polls in [11, 199] {
+    net.connect("127.0.0.1", port).add("poll\n".repeat(polls) + "stop\n")
+    watcher.wait_for_status(" state=stopped ")
+    watcher.order("start")
+  }
+}
+
 // The server has files for fewer than 64 clients. Newcomers are turned away, and the others carry
 // on, even once they've been silent for longer than the 5 s that an unused connection gets.
 fn fill_the_server(port: net.Port) {
@@ -150,6 +170,7 @@ fn with_server<E>(limits: List<exec.ResourceLimit>, check: fn(net.Port) fails E)
 fn main() {
   with_server([], port => {
     check_the_clock(port)
+    hang_up_on_a_stop(port)
     carry_the_longest_queues(port)
     poll_from_many_clients(port)
     wear_out_the_whole_fleet(port)
