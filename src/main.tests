@@ -98,6 +98,40 @@ test "a whole stop is run though its sender hangs up without reading" with scena
   })
 }
 
+// A line that has no newline, and would show in a poll if it were run.
+const unfinished_line = "wind 55"
+
+// The replies to 11 polls are more than the server holds back, so a send fails within the session.
+test "each whole line in 1,000 bytes is run once and in order, though its sender hangs up" (
+  drawn: Session,
+  polls: u8,
+) with scenarios {
+  first = "poll\n".repeat(polls % 23)
+  session = drawn.cut_to(1000 - first.size - unfinished_line.size)
+  with_server(() => {
+    send_and_hang_up(first + session.input() + unfinished_line)
+    expect send("b", "poll\n") == session.outcome().last_poll
+  })
+}
+
+// The polls' replies are more than a connection holds. The blank lines put up to 8 KB between them
+// and the session, which is more than the server reads at once.
+test "each whole line is run once and in order, though its sender never reads" (
+  session: Session,
+  blank_lines: u8,
+  is_sent_later: Bool,
+) with scenarios {
+  with_server(() => {
+    socket = net.connect("127.0.0.1", 8090)
+    socket.add("poll\n".repeat(22) + "{" ".repeat(31)}\n".repeat(blank_lines))
+    if is_sent_later { wait(10s) }
+    socket.add(session.input() + unfinished_line)
+    wait(65s)
+    expect send("b", "poll\n") == session.outcome().last_poll
+    Net.close(socket)
+  })
+}
+
 test "a line may have 256 bytes" with scenarios {
   with_server(() => { expect send("a", "{"stop".pad_end(256)}\n") == "ok\n" })
 }

@@ -48,6 +48,19 @@ pub fn Session.input(self) -> Text {
   texts.map(text => text + if @has_crlf { "\r\n" } else { "\n" }).join("")
 }
 
+// Leaves out lines until the input fits in `size` bytes.
+pub fn Session.cut_to(take self, size: Int) -> Session {
+  while @input().size > size {
+    if edit @bad_line is some((_, behind)) and behind.size > 1 {
+      _ = behind.pop()
+    } else {
+      _ = @lines.pop() else panic("a bad line and one more don't fit")
+    }
+  }
+
+  self
+}
+
 pub data Outcome { replies: Text, last_poll: Text }
 
 pub fn Session.outcome(self) -> Outcome {

@@ -124,6 +124,24 @@ fn hang_up_on_a_stop(port: net.Port) {
   }
 }
 
+// Linux keeps what a connection received before it was reset, which the simulated network doesn't.
+// Each client sends 20 KB, which is more than the server reads at once. Some reset the connection
+// at once, and some send a last line when the server is already waiting for them to read.
+fn hang_up_together(port: net.Port) {
+  _ = tasks.map_index(12, i => {
+    socket = net.connect("127.0.0.1", port)
+    socket.add("poll\npoll\nriders valley 1\n".repeat(800))
+    if i % 3 == 0 { Net.reset_on_close(socket) }
+    if i % 3 == 1 {
+      _ = tasks.sleep(1s)
+      socket.add("riders mountain 1\n")
+    }
+  })
+
+  var watcher = Client(port)
+  watcher.wait_for_status(" valley_queue=9600 mountain_queue=4 ")
+}
+
 // The server has files for fewer than 64 clients. Newcomers are turned away, and the others carry
 // on, even once they've been silent for longer than the 5 s that an unused connection gets.
 fn fill_the_server(port: net.Port) {
@@ -177,6 +195,7 @@ fn main() {
     pull_the_whole_fleet(port)
   })
 
+  if Process.system() is :linux { with_server([], hang_up_together) }
   if Process.system() is not :windows {
     with_server([exec.ResourceLimit { resource: :files, soft: 64, hard: 64 }], fill_the_server)
   }
