@@ -15,7 +15,7 @@
 9. A withdrawal never stops or slows the rope, or changes when anyone aboard gets off.
 10. Once `pull` has answered `ok`, that cabin isn't launched until it's restored.
 11. A pull never stops or slows the rope, and every other cabin on that platform keeps its launch.
-12. No `stop` is lost to silence or a blank line before it.
+12. No `stop` is lost to silence or a blank line before it, or, within README.md's limit, to its sender hanging up.
 
 ## Other rules
 - The protocol, sizes, speeds and wind limits are those in README.md.

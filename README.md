@@ -75,6 +75,12 @@ The errors `out_of_range`, `queue_full`, `not_in_garage`, `needs_repair` (for re
 
 Silence between lines never closes a connection, and one that has sent a command keeps its place even when the server is full. Newcomers then get `server_full`, unless they can take the place of a connection that has never sent anything. So **a control desk should connect early, send a command such as `status`, and stay connected.**
 
+Whole lines that have reached the lift are run, once each and in order, even if their replies can't be delivered. A last line with no newline isn't run.
+- A client that's read its earlier replies can send 1,000 bytes in one write and hang up. The lift sets no limit beyond that, and runs all that its system still holds for it. Linux keeps whatever it had received, but other systems may not, and a hang-up discards whatever the client's system hadn't sent yet.
+- If a client stays connected and lets replies pile up unread, its later lines wait. After a minute of that, they're run without replies, and the connection is closed.
+
+**Only `ok` confirms a command.** A client that gets no reply can't tell whether its command was run.
+
 | Field | Means |
 |-|-|
 | `time` | Simulated seconds since the start |

@@ -1,6 +1,7 @@
 // Handles one connection: it reads each line, runs it as a command, and sends the reply.
 import net
 import shared_state
+import streams
 import tasks
 import server/listener
 import ./command { Command }
@@ -19,21 +20,52 @@ pub const options: listener.Options = listener.Options {
 }
 
 pub fn handle_connection(edit connection: listener.Connection) {
+  answer_until_bad_line(edit connection) catch :aborted {
+    run_unanswered(connection)
+    fail listener.EndReason.aborted
+  }
+
+  // A bad line closes the connection, since the client may be speaking some other protocol. This is
+  // outside the `catch`, so that nothing behind that line is run if the client has gone.
+  connection.send("error bad_command\n")
+}
+
+fn answer_until_bad_line(edit connection: listener.Connection) {
   loop {
     connection.mark_idle()  // A shutdown doesn't wait for a connection that is between requests.
     line = connection.read_line(max_line_size)
-    if command.is_blank(line) { continue }
-    request = command.parse(line) catch e {
-      connection.send("error {e.name}\n")
-
-      // A bad line closes the connection, since the client may be speaking some other protocol.
-      if e is :bad_command { return }
-      continue
-    }
-
-    reply = run(request) catch refusal { "error {refusal.name}" }
-    connection.send("{reply}\n")
+    reply = run_line(line) catch BadLine(_) { return }
+    if reply is some(text) { connection.send("{text}\n") }
   }
+}
+
+// Runs the whole lines that have arrived from a client that replies no longer reach, up to a bad
+// one. `read_line` fails from then on, so this reads what's left in the buffer and on the socket.
+fn run_unanswered(connection: listener.Connection) {
+  var input = copy connection.buffered()
+  var lines = streams.LineReader.new_fail_fast(max_line_size + 2)  // Its limit counts a CR LF.
+  while tasks.yield_now() {
+    has_line = lines.next_from_buffer(edit input, ended: false) catch _too_long { return }
+    if has_line {
+      if lines.line().size > max_line_size { return }
+      _ = run_line(lines.line()) catch BadLine(_) { return }
+    } else if Net.read_some(connection.socket, edit input, 4096) is :ok(0) | :closed | :broken {
+      return
+    }
+  }
+}
+
+type BadLine {}
+
+// Returns the line's reply, or none if it's blank.
+fn run_line(line: [u8]) -> Text? {
+  if command.is_blank(line) { return none }
+  request = command.parse(line) catch e {
+    if e is :bad_command { fail BadLine {} }
+    return "error {e.name}"
+  }
+
+  run(request) catch refusal { "error {refusal.name}" }
 }
 
 fn run(request: Command) -> Text {
