@@ -703,3 +703,40 @@ test "riders who have boarded aren't pulled, and get off at the far station on t
   order(["advance 1"])
   expect_lift("alighted=8 empty=yes")
 }
+
+test "when the only cabin is pulled and restored, its riders board at second 21" {
+  order(["capacity 48", "riders valley 8", "advance 5", "pull 1", "restore 1", "advance 1"])
+  expect_lift("cabins=1")
+  order(["advance 14"])
+  expect_lift("time=20 boarded=0")
+  order(["advance 1"])
+  expect_lift("boarded=8")
+  expect_cabin(1, "place=valley_departure riders=8")
+}
+
+test "when the only cabin fails its test, its riders board a spare at second 65" {
+  order(["capacity 48", "grip 1 60", "riders valley 8", "advance 40", "start", "advance 24"])
+  expect_lift("time=64 boarded=8 alighted=8")
+  order(["advance 1"])
+  expect_lift("boarded=16")
+  expect_cabin(2, "place=valley_departure riders=8")
+  expect_cabin(1, "place=valley_garage faulty=yes")
+}
+
+test "when the only cabin is withdrawn, a spare is fed in as soon as that's garaged" {
+  open()
+  order(["advance 60", "withdraw 1", "advance 230"])
+  expect_cabin(2, "place=valley_garage")
+  order(["advance 15"])
+  expect_lift("time=305 boarded=8")
+  order(["advance 1"])
+  expect_lift("boarded=16")
+  expect_cabin(2, "place=valley_departure riders=8")
+}
+
+test "while another cabin is out, a pulled cabin's spare waits for an even gap" {
+  order(["capacity 96", "advance 285"])
+  expect_cabin(2, "place=valley_departure")
+  order(["pull 2", "advance 60"])
+  expect_lift("cabins=1 wanted=2")
+}
