@@ -6,7 +6,7 @@ import ./layout {
 }
 import ./pacing { Capacity, Pace }
 import ./ride {
-  after_recovering, has_unloaded, keeps_its_riders, seconds_left, speed_in, turns_around,
+  after_recovering, has_unloaded, is_served, keeps_its_riders, seconds_left, speed_in, turns_around,
 }
 import ./traffic {
   can_follow, clear_the_switch, fits_bookings, is_clear_of_switch, keep_their_distance,
@@ -463,6 +463,9 @@ pub fn Lift.advance(edit self, seconds: Int) {
   claim if not @is_stopped and none_is_held(old @cabins) and seconds >= 0 {
     @rope == old @rope + seconds * speed_in(old @wind)
   }
+
+  // Whenever the rope has just moved, an open lift has a cabin out.
+  claim if seconds > 0 and not @is_stopped and none_is_held(old @cabins) { is_served(self) }
 
   // Nobody boards from a gale up, or once the lift has been closed.
   claim if old @wind >= 70 or old @requested == 0 { @boarded == old @boarded }

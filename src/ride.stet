@@ -61,6 +61,15 @@ spec fn is_turning(cabin: Cabin, since: Int) -> Bool {
   }
 }
 
+// If the lift is open, some cabin is out of the garages. As in README.md, it's open if it's been
+// asked for a capacity, the wind is under 70, and some cabin is neither faulty nor withdrawn.
+pub spec fn is_served(lift: Lift) -> Bool {
+  has_sound_cabin = any cabin in lift.cabins { not cabin.is_faulty and not cabin.is_withdrawn }
+  if lift.requested > 0 and lift.wind < 70 and has_sound_cabin {
+    any cabin in lift.cabins { cabin.place is not :garaged }
+  }
+}
+
 // What one second of a recovery does to a cabin.
 pub spec fn after_recovering(cabin: Cabin) -> Cabin {
   if cabin.place is not :held { return cabin }

@@ -271,6 +271,10 @@ fn Day.expect_withdrawals_kept(self, before: Poll, after: Poll) {
 
 // A test during the second may lower `wanted`, so each rule allows for the value at either end.
 fn expect_fleet_kept(before: Poll, after: Poll) {
+  if number(before.status, "speed") > 0 and field(after.status, "boarding") == "yes" {
+    expect number(after.status, "cabins") > 0
+  }
+
   for index, now in after.cabins {
     was = before.cabins[index]
     if was.place.ends_with("arrival") and now.is_garaged() and not was.is_withdrawn {
@@ -739,4 +743,69 @@ test "while another cabin is out, a pulled cabin's spare waits for an even gap" 
   expect_cabin(2, "place=valley_departure")
   order(["pull 2", "advance 60"])
   expect_lift("cabins=1 wanted=2")
+}
+
+type Loss = pulled | failed | withdrawn | closed | gale
+
+// Runs the lift until this has put every cabin in a garage, and then opens it for one cabin.
+fn lose_every_cabin(loss: Loss) {
+  order(["wind 0", "wear_limit 80", "start"])
+  match loss {
+    :pulled => {}
+    :failed => for id in 1..=64 { order(["grip {id} 0"]) }
+    :withdrawn => for id in 1..=64 { order(["withdraw {id}"]) }
+    :closed => order(["capacity 0"])
+    :gale => order(["wind 70"])
+  }
+
+  loop {
+    for id in 1..=64 {
+      if loss is :pulled {
+        _ = ask("pull {id}") catch _ { continue }
+      }
+    }
+
+    order(["start"])
+    if number(ask("status"), "cabins") == 0 { break }
+    order(["advance 5"])
+  }
+
+  for id in 1..=64 { order(["repair {id}", "restore {id}"]) }
+  order(["wind 0", "capacity 48"])
+}
+
+// A new lift's first cabin boards in its 16th second, and is launched in its 31st.
+test "however the last cabin was garaged, the next goes as promptly as a new lift's first" (
+  seed: u64,
+  commands: u8,
+  loss: Loss,
+  has_valley_spares: Bool,
+) {
+  fill_the_queues()
+  _ = run_a_day(seed, commands / 16, has_mechanic: true)
+  lose_every_cabin(loss)
+  cabins = poll().cabins
+  in_valley = cabins.find_where(cabin => cabin.place == "valley_garage")
+  on_mountain = cabins.find_where(cabin => cabin.place == "mountain_garage")
+  is_from_valley = on_mountain is none or (has_valley_spares and in_valley is not none)
+  for index, cabin in cabins {
+    if not is_from_valley and cabin.place == "valley_garage" { order(["withdraw {index + 1}"]) }
+  }
+
+  (spare, station, line) = if is_from_valley {
+    (in_valley, "valley", "uphill")
+  } else {
+    (on_mountain, "mountain", "downhill")
+  }
+
+  id = 1 + (spare else panic("every cabin is garaged"))
+  order(["advance 1"])
+  expect_lift("cabins=1")
+  expect_cabin(id, "place={station}_departure")
+  order(["advance 14"])
+  expect_cabin(id, "riders=0")
+  order(["advance 1"])
+  expect_cabin(id, "riders=8")
+  order(["advance 15"])
+  expect_cabin(id, "place={line} at=4.00")
 }
