@@ -16,6 +16,7 @@
 10. Once `pull` has answered `ok`, that cabin isn't launched until it's restored.
 11. A pull never stops or slows the rope, and every other cabin on that platform keeps its launch.
 12. No `stop` is lost to silence or a blank line before it, or, within README.md's limit, to its sender hanging up.
+13. An open lift whose rope is moving never goes more than a second with no cabin out.
 
 ## Other rules
 - The protocol, sizes, speeds and wind limits are those in README.md.
@@ -38,7 +39,8 @@
 - A held cabin is emptied and garaged in any wind, but `stop` pauses that.
 - Unless it's pulled, a withdrawn cabin is garaged at the next switch that it comes to. One on a departure platform keeps its riders and its launch, and takes its test first.
 - `pull` puts an empty cabin from a departure platform in that station's garage at once, in any state or wind, and withdraws it. It takes no test, so it keeps its reading and isn't marked faulty.
-- A pulled cabin's launch goes unused, and the station spaces its next launch as if it had been used. So with one cabin running, the spare can be most of a lap behind, even if the pulled one is restored at once.
+- A pulled cabin's launch goes unused, and the station spaces its next launch as if it had been used. The exception is a station that feeds a lift with no cabin out.
+- A lift with no cabin out feeds in just one at once. Any others wait for an even gap, even at the other station.
 - A cabin that isn't on a departure platform gets `not_departing` from `pull`, whether or not it has riders.
 - `garage_in` supposes that a cabin will pass a test that it hasn't taken yet, since the lift doesn't know a grip's force until then.
 - Only `restore` ends a withdrawal, and it refuses a faulty or worn cabin, even a faulty one that isn't withdrawn. Neither `repair` nor a lower wear limit ends one.

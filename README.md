@@ -43,6 +43,8 @@ Nobody boards a cabin that's been withdrawn. It carries on to the next switch, w
 
 An empty cabin on a departure platform can instead be pulled back into that station's garage, at once and in any state or wind. That withdraws it. It takes no grip test, and its launch goes unused. Once riders have boarded it, `pull` is refused, since nobody may be garaged or put off early.
 
+Whenever the lift is open and its rope is moving with no cabin out, it feeds one in at once, from the valley if that garage has a spare. That cabin boards and is launched as promptly as a new lift's first: in its 16th and 31st seconds, at full speed. While any cabin is out, spares wait for an even gap.
+
 Each test records the force that it found as the cabin's reading. A cabin is worn while that's at least 80 and under the wear limit. It's withdrawn as soon as a test or a raised limit makes it worn, but its grip still passes.
 
 | Wind, km/h | Rope, m/s | Boarding |

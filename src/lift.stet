@@ -600,6 +600,7 @@ fn Lift.move_one_meter(edit self) {
     @move_cabin(index)
   }
 
+  // The valley comes first, so it's the one that feeds a lift with no cabin out, if it can.
   for station in Station.all {
     invariant every i in 0..fleet_size { turns_around(old @cabins[i], @cabins[i], @rope + 1) }
 
@@ -706,8 +707,11 @@ fn Lift.feed_from_garage(edit self, station: Station) {
   out = @in_service()
   if out >= pacing.cabins_for(@requested) { return }  // This usually saves working out `wanted`.
   if out >= @wanted() or not @is_switch_clear(station) { return }
-  if not @pace(station).has_room(@next_arrival(station)) { return }
+  if out > 0 and not @pace(station).has_room(@next_arrival(station)) { return }
   index = @cabins.find_where(cabin => cabin.is_spare_at(station)) else return
+
+  // With no cabin out there's no gap to keep, so the station books as it does on a new lift.
+  if out == 0 { @last_launches[Int(station)] = @rope - loop_length }
   @book_launch(index)
 }
 

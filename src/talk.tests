@@ -490,12 +490,12 @@ test "a cabin that's withdrawn on the rope lets its riders off, and stays withdr
   expect_cabin(1, "withdrawn=no garage_in=none")
 }
 
-test "a spare takes over a withdrawn cabin's next launch from the valley, a lap after its last" {
+test "a spare for the only cabin is launched from the valley 30 s after that's garaged" {
   open()
   order(["advance 60", "withdraw 1", "advance 230"])
   expect_cabin(2, "place=valley_garage")
-  order(["advance 370"])
-  expect_cabin(2, "place=uphill at=149.00 riders=8")
+  order(["advance 31"])
+  expect_cabin(2, "place=uphill at=4.00 riders=8")
   expect_lift("capacity=48 cabins=1")
 }
 
@@ -685,12 +685,11 @@ test "a cabin behind a held one can be pulled, and the lift's state stays as it 
   expect_cabin(2, "place=valley_garage withdrawn=yes")
 }
 
-test "a pulled cabin's launch goes unused, and a spare takes the one a lap later" {
+test "a pulled cabin's launch goes unused, and if it was the only one, a spare gets a new one" {
   open()
   order(["advance 15", "pull 1", "advance 45"])
-  expect_lift("cabins=0 valley_queue=20 boarded=0")
-  order(["advance 600"])
-  expect_cabin(2, "place=uphill at=149.00 riders=8")
+  expect_lift("cabins=1 valley_queue=12 boarded=8")
+  expect_cabin(2, "place=uphill at=74.00 riders=8")
 }
 
 test "riders who have boarded aren't pulled, and get off at the far station on time" {
@@ -743,6 +742,12 @@ test "while another cabin is out, a pulled cabin's spare waits for an even gap" 
   expect_cabin(2, "place=valley_departure")
   order(["pull 2", "advance 60"])
   expect_lift("cabins=1 wanted=2")
+}
+
+test "once the valley has fed a cabin in, the mountain's spare waits for an even gap" {
+  order(["capacity 96", "advance 300", "pull 1", "pull 2", "restore 1", "restore 2", "advance 10"])
+  expect_cabin(2, "place=valley_departure")
+  expect_cabin(1, "place=mountain_garage")
 }
 
 type Loss = pulled | failed | withdrawn | closed | gale

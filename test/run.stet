@@ -93,7 +93,7 @@ fn wear_out_the_whole_fleet(port: net.Port) {
 }
 
 // The line is full and the queues are long. Each cabin is pulled once it's empty on a departure
-// platform, which takes half a lap. The four spares each wait for an even gap, 1,250 s in all.
+// platform, which takes half a lap. Then each of the four spares is fed in at once, and pulled.
 fn pull_the_whole_fleet(port: net.Port) {
   var client = Client(port), pulled = 0
   for _ in 0..360 {
