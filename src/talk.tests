@@ -814,3 +814,13 @@ test "however the last cabin was garaged, the next goes as promptly as a new lif
   order(["advance 15"])
   expect_cabin(id, "place={line} at=4.00")
 }
+
+// README.md's limit on how much more than `capacity` a fleet carries.
+const most_extra_percent = 2
+
+test "one cabin in a strong wind carries no more than README.md allows" {
+  order(["wind 55", "capacity 48", "riders valley 1000"])
+  for _ in 0..5 { order(["advance 3600"]) }
+  expect_lift("capacity=28 boarded=144")
+  expect 144 * 100 <= 5 * 28 * (100 + most_extra_percent)
+}
