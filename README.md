@@ -87,7 +87,7 @@ Whole lines that have reached the lift are run, once each and in order, even if 
 |-|-|
 | `time` | Simulated seconds since the start |
 | `state` | `running`, `stopped`, `grip_fault` (waiting for `start`), `recovering` or `wind_hold` |
-| `requested`, `capacity` | Riders an hour: asked for, and what the cabins that are out and not withdrawn count for at the present `speed`. Evenly spaced, they may carry up to 2% more, since gaps are rounded down to whole meters |
+| `requested`, `capacity` | Riders an hour: asked for, and what the cabins that are out and not withdrawn count for at the present `speed`. Evenly spaced, they may carry up to 3% more in the long run, since `capacity` is rounded down to whole riders, and gaps to whole meters |
 | `cabins`, `wanted` | How many are out of the garages, and how many should be, which is no more than are neither faulty nor withdrawn |
 | `boarding` | Whether the lift is open. It stays `yes` during a stop, though nobody boards until the rope moves |
 | `boarded`, `alighted`, `aboard` | Riders who have got on, have got off, and are still on |

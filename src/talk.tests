@@ -816,7 +816,7 @@ test "however the last cabin was garaged, the next goes as promptly as a new lif
 }
 
 // README.md's limit on how much more than `capacity` a fleet carries.
-const most_extra_percent = 2
+const most_extra_percent = 3
 
 test "one cabin in a strong wind carries no more than README.md allows" {
   order(["wind 55", "capacity 48", "riders valley 1000"])
