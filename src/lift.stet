@@ -1,8 +1,8 @@
 // The whole lift and its rules. Nothing here reads a clock or a socket.
 import ./cabin { Cabin, CabinIndex, Grip, Station, WearLimit, fleet_size, min_grip }
 import ./layout {
-  arrival_travel, boarding_lead, line_length, loop_length, max_travel, min_spacing, seats,
-  switch_clearance,
+  arrival_travel, boarding_lead, line_length, loop_length, max_travel, min_spacing, min_travel,
+  seats, switch_clearance,
 }
 import ./pacing { Capacity, Pace }
 import ./ride {
@@ -223,6 +223,14 @@ spec fn takes_its_test(was: Cabin, now: Cabin, rope: Int) -> Bool {
   :departing(_, launch) = was.place else return true
   if rope < launch { return now.place == was.place }
   if was.grip >= 80 { now.place is :on_rope(mark) and mark == launch } else { now.place is :held }
+}
+
+// A spare has left the garage, and has the whole departure platform ahead of it.
+spec fn is_fed_in(was: Cabin, now: Cabin, rope: Int) -> Bool {
+  :departing(_, launch) = now.place else return false
+  was.is_spare_at(now.station)
+    and now == Cabin { ..was, place: now.place }
+    and launch >= rope + min_travel
 }
 
 spec fn launch_mark(cabin: Cabin) -> Int? {
@@ -499,6 +507,7 @@ pub fn Lift.advance(edit self, seconds: Int) {
   }
 
   for done in 0..seconds {
+    invariant if done > 0 and not @is_stopped and none_is_held(old @cabins) { is_served(self) }
     invariant if not @is_stopped and @wind < 90 { nears_garages(old self, self, done) }
     invariant if not @is_stopped and @wind < 90 {
       every i in 0..fleet_size {
@@ -522,6 +531,7 @@ fn Lift.run_one_second(edit self) {
   claim @seconds == old @seconds + 1 and @rope >= old @rope
 
   claim if not @is_stopped and none_is_held(old @cabins) { @rope == old @rope + speed_in(@wind) }
+  claim if not @is_stopped and none_is_held(old @cabins) { is_served(self) }
 
   claim if @wind >= 70 or @requested == 0 { @boarded == old @boarded }
 
@@ -542,6 +552,7 @@ fn Lift.run_one_second(edit self) {
   match @motion() {
     :running => for moved in 0..@speed() {
       invariant @is_stopped or @rope == old @rope + moved
+      invariant moved == 0 or @is_stopped or is_served(self)
       invariant every i in 0..fleet_size { keeps_its_riders(old @cabins[i], @cabins[i], @rope) }
       invariant @is_stopped
         or every i in 0..fleet_size { has_unloaded(old @cabins[i], @cabins[i], @rope) }
@@ -579,6 +590,7 @@ fn Lift.move_one_meter(edit self) {
   proved require not @is_stopped and none_is_held(@cabins)
 
   claim @rope == old @rope + 1
+  claim is_served(self)
   claim if @wind >= 70 or @requested == 0 { @boarded == old @boarded }
   claim every i in 0..fleet_size { turns_around(old @cabins[i], @cabins[i], @rope) }
   claim every i in 0..fleet_size { takes_its_test(old @cabins[i], @cabins[i], @rope) }
@@ -600,13 +612,19 @@ fn Lift.move_one_meter(edit self) {
     @move_cabin(index)
   }
 
-  // The valley comes first, so it's the one that feeds a lift with no cabin out, if it can.
-  for station in Station.all {
-    invariant every i in 0..fleet_size { turns_around(old @cabins[i], @cabins[i], @rope + 1) }
-
-    @feed_from_garage(station)
+  prove every i in 0..fleet_size { keeps_its_riders(old @cabins[i], @cabins[i], @rope + 1) }
+  prove if @is_stopped {
+    any i in 0..fleet_size { @cabins[i].is_faulty and not old @cabins[i].is_faulty }
   }
 
+  @feed_from_garages()
+  prove every i in 0..fleet_size { keeps_its_riders(old @cabins[i], @cabins[i], @rope + 1) }
+  prove if @is_stopped {
+    any i in 0..fleet_size { @cabins[i].is_faulty and not old @cabins[i].is_faulty }
+  }
+
+  prove every i in 0..fleet_size { stays_withdrawn(old @cabins[i], @cabins[i]) }
+  prove every i in 0..fleet_size { stays_out_of_service(old @cabins[i], @cabins[i]) }
   @rope += 1
 }
 
@@ -698,10 +716,24 @@ fn Lift.should_take_out(self, station: Station) -> Bool {
   @wanted() == 0 or (@carrying() > @wanted() and @pace(station).is_early())
 }
 
+// The valley comes first, so it's the one that feeds a lift with no cabin out, if it can.
+fn Lift.feed_from_garages(edit self) {
+  claim is_served(self)
+  claim every i in 0..fleet_size {
+    @cabins[i] == old @cabins[i] or is_fed_in(old @cabins[i], @cabins[i], @rope + 1)
+  }
+
+  @feed_from_garage(:valley)
+  @feed_from_garage(:mountain)
+}
+
 fn Lift.feed_from_garage(edit self, station: Station) {
   claim every i in 0..fleet_size {
-    old @cabins[i].place is :garaged or @cabins[i] == old @cabins[i]
+    @cabins[i] == old @cabins[i] or is_fed_in(old @cabins[i], @cabins[i], @rope + 1)
   }
+
+  // If the lift is open and this garage has a spare, some cabin is now out.
+  claim is_served(self) or every cabin in @cabins { not cabin.is_spare_at(station) }
 
   // A withdrawn cabin keeps its place in the line, so it isn't replaced until it's garaged.
   out = @in_service()
