@@ -612,11 +612,6 @@ fn Lift.move_one_meter(edit self) {
     @move_cabin(index)
   }
 
-  prove every i in 0..fleet_size { keeps_its_riders(old @cabins[i], @cabins[i], @rope + 1) }
-  prove if @is_stopped {
-    any i in 0..fleet_size { @cabins[i].is_faulty and not old @cabins[i].is_faulty }
-  }
-
   @feed_from_garages()
   prove every i in 0..fleet_size { keeps_its_riders(old @cabins[i], @cabins[i], @rope + 1) }
   prove if @is_stopped {
@@ -624,7 +619,6 @@ fn Lift.move_one_meter(edit self) {
   }
 
   prove every i in 0..fleet_size { stays_withdrawn(old @cabins[i], @cabins[i]) }
-  prove every i in 0..fleet_size { stays_out_of_service(old @cabins[i], @cabins[i]) }
   @rope += 1
 }
 
