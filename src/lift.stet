@@ -717,6 +717,8 @@ fn Lift.feed_from_garages(edit self) {
     @cabins[i] == old @cabins[i] or is_fed_in(old @cabins[i], @cabins[i], @rope + 1)
   }
 
+  // This usually saves working out `wanted` for each station.
+  if @in_service() >= pacing.cabins_for(@requested) { return }
   @feed_from_garage(:valley)
   @feed_from_garage(:mountain)
 }
@@ -731,7 +733,6 @@ fn Lift.feed_from_garage(edit self, station: Station) {
 
   // A withdrawn cabin keeps its place in the line, so it isn't replaced until it's garaged.
   out = @in_service()
-  if out >= pacing.cabins_for(@requested) { return }  // This usually saves working out `wanted`.
   if out >= @wanted() or not @is_switch_clear(station) { return }
   if out > 0 and not @pace(station).has_room(@next_arrival(station)) { return }
   index = @cabins.find_where(cabin => cabin.is_spare_at(station)) else return
