@@ -815,6 +815,17 @@ test "however the last cabin was garaged, the next goes as promptly as a new lif
   expect_cabin(id, "place={line} at=4.00")
 }
 
+test "after the last cabin is garaged, two calm hours give even gaps at any capacity" (
+  seed: u64,
+  commands: u8,
+  loss: Loss,
+) {
+  var day = run_a_day(seed, commands / 16, has_mechanic: true)
+  lose_every_cabin(loss)
+  order(["advance {day.rng.below(40)}", "capacity {day.rng.below(2881)}"])
+  expect_calm_to_settle()
+}
+
 // README.md's limit on how much more than `capacity` a fleet carries.
 const most_extra_percent = 3
 
