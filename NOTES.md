@@ -1,7 +1,7 @@
 # Notes
 
 ## Open questions about the spec
-- **What should `pull` do if riders have already boarded?** The ticket gives `ok` for a cabin anywhere on a departure platform, and doesn't mention riders, who board 15 s before the launch at full speed. Garaging them would break rule 3 and SPEC.md, and putting them off at once would break rule 9. So such a `pull` gets `error occupied` and changes nothing, and `withdraw` still works, though it sends them along the line in that cabin. Should they instead step off and queue again, as a held cabin's riders do? That needs an exception to rule 9, and a word on whether it takes time.
+None is open.
 
 ## Rules that must always hold
 1. A cabin whose grip fails its test stops the lift, and doesn't leave the station.
@@ -21,7 +21,8 @@
 ## Other rules
 - The protocol, sizes, speeds and wind limits are those in README.md.
 - Every client is trusted. Anyone who can reach the port may send any command, including those meant for tests, and may take every connection.
-- The minute for an unfinished line runs from the last byte that arrived. The connection is then closed with no message, as is one that has never sent anything and loses its place on a full server.
+- The minute for an unfinished line runs from the last byte that arrived. The connection is then closed with no message.
+- On a full server, a connection that has never sent anything may lose its place to a newcomer, usually after 5 s. It then gets `server_full`.
 - The 256 bytes apply to a blank line too, so a longer one gets `line_too_long`.
 - A restart begins a new simulation, with every cabin in the valley garage. Riders, stops, faulty marks, readings, withdrawals and the wear limit are all forgotten.
 - A new lift is running but closed: it has been asked for a capacity of 0.
@@ -41,6 +42,7 @@
 - `pull` puts an empty cabin from a departure platform in that station's garage at once, in any state or wind, and withdraws it. It takes no test, so it keeps its reading and isn't marked faulty.
 - A pulled cabin's launch goes unused, and the station spaces its next launch as if it had been used. The exception is a station that feeds a lift with no cabin out.
 - A lift with no cabin out feeds in just one at once. Any others wait for an even gap, even at the other station.
+- `pull` of a cabin whose riders have boarded gets `occupied`, and changes nothing. Rules 3 and 9 have no exception for it.
 - A cabin that isn't on a departure platform gets `not_departing` from `pull`, whether or not it has riders.
 - `garage_in` supposes that a cabin will pass a test that it hasn't taken yet, since the lift doesn't know a grip's force until then.
 - Only `restore` ends a withdrawal, and it refuses a faulty or worn cabin, even a faulty one that isn't withdrawn. Neither `repair` nor a lower wear limit ends one.

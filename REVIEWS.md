@@ -1,5 +1,7 @@
 # Reviews
 
+**No question is open.** The owner had 5, 6 and 9 below mended, along with README.md's "up to 2% more", though a newcomer to a full server still gets `server_full`. The others (1 to 4, 7 and 8) are settled as built. Each review describes the lift as it was then.
+
 ## 2027-01-09, after `pull` was added
 **No bug found.**
 
@@ -16,7 +18,7 @@ The limits on evening out were searched in a separate model, which gave the same
 ### For the owner to decide
 Each of these is deliberate and is in NOTES.md, but could hurt someone. Each begins on a new lift with a manual clock.
 
-1. **Riders can't be kept from leaving in a cabin with a broken door.** After `capacity 48`, `riders valley 8`, `advance 16`, `stop`, a `pull 1` gets `error occupied`, though the ticket gives `ok` anywhere on the platform. After `withdraw 1`, `start`, `advance 20`, the eight are `uphill` in it. With a queue, that's so for the last 15 s of each cabin's 30 to 50 s on the platform. Should they step off and queue again? This is NOTES.md's open question.
+1. **Riders can't be kept from leaving in a cabin with a broken door.** After `capacity 48`, `riders valley 8`, `advance 16`, `stop`, a `pull 1` gets `error occupied`, though the ticket gives `ok` anywhere on the platform. After `withdraw 1`, `start`, `advance 20`, the eight are `uphill` in it. With a queue, that's so for the last 15 s of each cabin's 30 to 50 s on the platform. Should they step off and queue again?
 2. **Riders who are still in the station are sent out into a gale.** After `capacity 48`, `riders valley 8`, `advance 16`, `wind 120`, `advance 3600`, eight riders have sat on the platform for an hour. After `wind 89`, `advance 40`, the rope has restarted by itself and they're `uphill`, with 646 s to go. Should they be let off where they are?
 3. **Any client can undo another's `stop`.** One client sends `stop` during a `grip_fault`. A single `start` from a new connection then clears both, and the rope runs again. Should a stop have to be lifted by whoever made it?
 4. **A restart puts withdrawn and faulty cabins back in service.** Fail or withdraw a cabin and set `wear_limit 95`, then restart. No cabin is faulty or withdrawn, the limit is 80, and the lift says `empty=yes` whoever was aboard. Should any of that be saved?
