@@ -121,6 +121,7 @@ Proved of the simulated lift, for any sequence of commands (src/lift.stet, with 
 - **Leaving a cabin.** Riders stay in their cabin until the end of the far station's arrival platform. The only other way off is from a cabin that's held at the grip test where they boarded, one a second at most.
 - **Empty.** The riders in the cabins number those who boarded less those who alighted, and the lift counts as empty exactly when that's none. Nobody boards in a wind of 70 or more, or while the capacity asked for is 0.
 - **`clear_in`.** Everyone on board is off in that time, and the last of them at that very second, while others go on boarding. That holds if no stop or failed grip follows, and the wind stays in its row of the table. A stopped lift has to be started at once, and a wind of 90 or more has to drop at once to the row of 70 to 89. Other commands may come meanwhile, including those that withdraw or pull cabins.
+- **A cabin out.** At the end of each second for which the rope has run, an open lift has a cabin out of the garages. It's open if it's been asked for a capacity, the wind is under 70, and some cabin is neither faulty nor withdrawn.
 - **Withdrawals.** `withdraw` withdraws the cabin that it names, and changes nothing else. Until that cabin is restored, nobody boards it and it never leaves a garage. Only `restore` ends a withdrawal, and it refuses every faulty or worn cabin, and no other.
 - **Pulls.** `pull` works on any empty cabin on a departure platform, and on no other. The cabin goes into that station's garage and is withdrawn, so it isn't launched until it's restored. It keeps its reading, and isn't marked faulty. The rope keeps its speed, and the other cabins on the departure platforms keep their launches. Later launches may shift as the gaps even out. A refused `pull` changes nothing.
 - **Wear.** Each test records the grip's force as the cabin's reading, and `repair` clears it. Every worn cabin is withdrawn. The lift withdraws no other by itself.
@@ -130,11 +131,13 @@ The proofs are about what the lift does, and not about what a client is told. Th
 
 Only tested:
 - Reading commands and writing replies. That includes every field of a poll, and that a refused command, such as a `pull`, gets its error and not `ok`. Random days check the rules on grips, spacing, garages, riders, withdrawals, pulls, wear and both forecasts again from the replies alone, with the numbers on this page.
-- That the lift carries the capacity asked for, and the limits on evening out. All 3,721 changes from one fleet to another are tried at the end of the first lap, and a sample at other moments. The two hours are tried on bunches, after runs of failed grips, withdrawals or pulls, and after random days.
-- That waiting riders do board, that the queues account for them, and which cabins are fed in or put away, including when a spare replaces a withdrawn one.
+- That the lift carries the capacity asked for. The 3% is tried for every fleet, at both speeds at which riders board.
+- The limits on evening out. All 3,721 changes from one fleet to another are tried at the end of the first lap, and a sample at other moments. The two hours are tried on bunches, after runs of failed grips, withdrawals or pulls, and after random days.
+- That waiting riders do board, that the queues account for them, and which cabins are fed in or put away, including when a spare replaces a withdrawn one. For a lift with no cabin out, that's also which garage feeds it, and how promptly that cabin boards and is launched.
 - The counts in `wanted`, `cabins`, `capacity` and `withdrawn`.
 - That no cabin touches one that's held at the grip test.
 - That a held cabin is emptied in a storm.
-- The real-time clock, clients that act at once, the limits on a line and on silence, and on the built server, the longest queues, a whole fleet wearing out or being pulled, and `server_full`.
+- That no command is lost to silence, blank lines, a hang-up or unread replies, and that none is run behind a bad line. Hang-ups after more than 1,000 bytes are only tried on the built server, on Linux.
+- The real-time clock, clients that act at once, the limits on a line, and on the built server, the longest queues, a whole fleet wearing out or being pulled, and `server_full`.
 
 Overflow in the odometer and the counters is checked at run time.
