@@ -117,10 +117,11 @@ test "each whole line in 1,000 bytes is run once and in order, though its sender
 // The polls' replies are more than a connection holds. The blank lines put up to 8 KB between them
 // and the session, which is more than the server reads at once.
 test "each whole line is run once and in order, though its sender never reads" (
-  session: Session,
+  drawn: Session,
   blank_lines: u8,
   is_sent_later: Bool,
 ) with scenarios {
+  session = drawn.cut_to(55 << 10)  // Past 64 KB in all, the rest would never leave the client.
   with_server(() => {
     socket = net.connect("127.0.0.1", 8090)
     socket.add("poll\n".repeat(22) + "{" ".repeat(31)}\n".repeat(blank_lines))
