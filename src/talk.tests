@@ -2,58 +2,14 @@
 // from README.md and not from the code.
 import random
 import ./launches { LaunchLog }
+import ./replies { Poll, SeenCabin, cabin_line, expect_fields, field, number, read_poll }
 import ./state
 
 with Shared = state.new()
 
 fn ask(line: Str) -> Text { run(command.parse(line)) }
 
-fn field(line: Str, name: Str) -> Text {
-  line.cut_text(" {name}=").1?.cut(' ').0 else panic("no {name} in {line}")
-}
-
-fn number(line: Str, name: Str) -> Int {
-  field(line, name).replace(".", "").to_int() else panic("{name} isn't a number")
-}
-
-fn number_or_none(line: Str, name: Str) -> Int? {
-  if field(line, name) == "none" { none } else { number(line, name) }
-}
-
-data SeenCabin {
-  place: Text,
-  cm: Int,
-  riders: Int,
-  is_faulty: Bool,
-  tested: Int?,
-  is_withdrawn: Bool,
-  garage_in: Int?,
-}
-
-data Poll { status: Text, cabins: List<SeenCabin> }
-
-fn poll() -> Poll {
-  reply = ask("poll")
-  lines = reply.lines()
-  expect lines.size == 66
-  cabins = lines[1..65].map(line => SeenCabin {
-    place: field(line, "place"),
-    cm: number(line, "at"),
-    riders: number(line, "riders"),
-    is_faulty: field(line, "faulty") == "yes",
-    tested: number_or_none(line, "tested"),
-    is_withdrawn: field(line, "withdrawn") == "yes",
-    garage_in: number_or_none(line, "garage_in"),
-  })
-
-  Poll { status: lines[0], cabins }
-}
-
-fn SeenCabin.is_on_rope(self) -> Bool { @place.ends_with("hill") }
-
-fn SeenCabin.is_garaged(self) -> Bool { @place.ends_with("garage") }
-
-fn SeenCabin.is_departing(self) -> Bool { @place.ends_with("departure") }
+fn poll() -> Poll { read_poll(ask("poll")) }
 
 fn Poll.is_worn(self, cabin: SeenCabin) -> Bool {
   cabin.tested is some(force) and 80 <= force < number(@status, "wear_limit")
@@ -68,10 +24,6 @@ fn Poll.available(self) -> Int { @cabins.count(c => not c.is_faulty and not c.is
 fn spacings(take positions: List<Int>) -> List<Int> {
   positions.sort()
   List.filled_by(max(positions.size - 1, 0), i => positions[i + 1] - positions[i])
-}
-
-fn Poll.positions(self, place: Str) -> List<Int> {
-  @cabins.filter_map(cabin => if cabin.place == place { cabin.cm } else { none })
 }
 
 fn Poll.line_gaps(self) -> List<Int> {
@@ -90,8 +42,8 @@ fn Poll.expect_safe(self) {
   }
 
   for cabin in @cabins {
-    if cabin.place.ends_with("garage") { expect cabin.riders == 0 }
-    if cabin.place.ends_with("grip_test") { expect number(@status, "speed") == 0 }
+    if cabin.is_garaged() { expect cabin.riders == 0 }
+    if cabin.is_held() { expect number(@status, "speed") == 0 }
     if cabin.is_on_rope() { expect not cabin.is_faulty and 0 <= cabin.cm < 120_000 }
   }
 
@@ -221,13 +173,13 @@ fn Day.watch_one_second(self, before: Poll) -> Poll {
 
     if was.is_faulty { expect now.is_faulty }
     if now.is_on_rope() and was.is_on_rope() { expect now.riders == was.riders }
-    if now.riders < was.riders and not was.place.ends_with("grip_test") {
+    if now.riders < was.riders and not was.is_held() {
       // It was within a second's creep of the end of the arrival platform.
-      expect was.place.ends_with("arrival") and was.cm >= 950
-      expect not now.place.ends_with("arrival")
+      expect was.is_arriving() and was.cm >= 950
+      expect not now.is_arriving()
     }
 
-    if number(before.status, "speed") == 0 and not was.place.ends_with("grip_test") {
+    if number(before.status, "speed") == 0 and not was.is_held() {
       expect now == SeenCabin { ..was, garage_in: now.garage_in }  // A recovery counts that down.
     }
   }
@@ -257,7 +209,7 @@ fn Day.expect_withdrawals_kept(self, before: Poll, after: Poll) {
   has_new_fault = state == "running" and field(after.status, "state") == "grip_fault"
   for index, now in after.cabins {
     was = before.cabins[index]
-    is_tested = was.place.ends_with("departure") and now.place != was.place
+    is_tested = was.is_departing() and now.place != was.place
     expect now.tested == if is_tested { @forces[index] } else { was.tested }
     expect now.is_withdrawn == (was.is_withdrawn or after.is_worn(now))
 
@@ -265,7 +217,7 @@ fn Day.expect_withdrawals_kept(self, before: Poll, after: Poll) {
     if not has_new_fault { expect now.garage_in == max(due - progress, 0) }
     expect now.riders <= was.riders
     if was.is_garaged() { expect now == was }
-    if was.place.ends_with("arrival") { expect now.place == was.place or now.is_garaged() }
+    if was.is_arriving() { expect now.place == was.place or now.is_garaged() }
   }
 }
 
@@ -277,7 +229,7 @@ fn expect_fleet_kept(before: Poll, after: Poll) {
 
   for index, now in after.cabins {
     was = before.cabins[index]
-    if was.place.ends_with("arrival") and now.is_garaged() and not was.is_withdrawn {
+    if was.is_arriving() and now.is_garaged() and not was.is_withdrawn {
       expect before.carrying() > number(after.status, "wanted")
     }
 
@@ -430,7 +382,7 @@ fn expect_calm_to_settle() {
     downhill.note(now.positions("downhill").map(cm => 5 * seconds - cm / 100))
     cabins = min(number(now.status, "requested").ceil_div(48), now.available())
     if seconds >= 7200 {
-      expect now.cabins.count(cabin => not cabin.place.ends_with("garage")) == cabins
+      expect now.cabins.count(cabin => not cabin.is_garaged()) == cabins
     }
   }
 
@@ -454,28 +406,17 @@ fn order(lines: [Str]) {
 
 fn open() { order(["capacity 48", "riders valley 20"]) }
 
-fn cabin_line(id: Int) -> Text { ask("poll").lines()[id] }
-
-// `fields` is written as in a reply, but has just the fields to check.
-fn expect_fields(line: Str, fields: Str) {
-  for pair in fields.words() {
-    name = pair.cut('=').0
-    expect "{name}={field(line, name)}" == pair
-  }
-}
-
 fn expect_lift(fields: Str) { expect_fields(ask("status"), fields) }
 
-fn expect_cabin(id: Int, fields: Str) { expect_fields(cabin_line(id), fields) }
+fn expect_cabin(id: Int, fields: Str) { expect_fields(cabin_line(ask("poll"), id), fields) }
 
 test "a cabin that's withdrawn on the rope lets its riders off, and stays withdrawn if repaired" {
   open()
   order(["advance 60", "withdraw 1"])
-  expect_lift("capacity=0 cabins=1 wanted=1")
-  expect ask("status").ends_with(" clear_in=231 wear_limit=80 withdrawn=1")
-  expect cabin_line(1)
+  expect_lift("capacity=0 cabins=1 wanted=1 clear_in=231 wear_limit=80 withdrawn=1")
+  expect cabin_line(ask("poll"), 1)
     == "cabin id=1 place=uphill at=149.00 riders=8 faulty=no tested=100 withdrawn=yes garage_in=231"
-  expect cabin_line(2)
+  expect cabin_line(ask("poll"), 2)
     == "cabin id=2 place=valley_garage at=0.00 riders=0 faulty=no tested=none withdrawn=no garage_in=none"
 
   order(["advance 230"])
@@ -619,7 +560,7 @@ test "a raised limit withdraws a garaged cabin by its reading, until it's repair
 test "a cabin that's pulled in the valley is in that garage at once, and can be restored" {
   order(["capacity 48", "advance 5", "pull 1"])
   expect_lift("time=5 state=running speed=5 capacity=0 cabins=0 wanted=1 withdrawn=1")
-  expect cabin_line(1)
+  expect cabin_line(ask("poll"), 1)
     == "cabin id=1 place=valley_garage at=0.00 riders=0 faulty=no tested=none withdrawn=yes garage_in=0"
   expect ask("pull 1") fails :not_departing
   order(["restore 1"])
