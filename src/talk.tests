@@ -9,6 +9,14 @@ with Shared = state.new()
 
 fn ask(line: Str) -> Text { run(command.parse(line)) }
 
+// Runs commands that should each get `ok`. A refusal fails the test, unless the caller catches it.
+fn order(lines: [Str]) {
+  for line in lines {
+    reply = ask(line)
+    expect reply == "ok"
+  }
+}
+
 fn poll() -> Poll { read_poll(ask("poll")) }
 
 fn Poll.is_worn(self, cabin: SeenCabin) -> Bool {
@@ -66,15 +74,12 @@ fn Poll.expect_safe(self) {
 }
 
 // What the test has told the lift.
-data Day {
-  rng: random.Rng,
-  has_mechanic: Bool,
-  weak: Set<Int> = Set(),
-  forces: [Int; 64] = [100; 64],
-}
+data Day { rng: random.Rng, has_mechanic: Bool, forces: [Int; 64] = [100; 64] }
+
+fn Day.is_weak(self, id: Int) -> Bool { @forces[id - 1] < 80 }
 
 fn Day.set_grip(edit self, id: Int, force: Int) {
-  _ = ask("grip {id} {force}")
+  order(["grip {id} {force}"])
   @forces[id - 1] = force
 }
 
@@ -108,7 +113,7 @@ fn Day.pull_some(edit self) {
     if not cabin.is_departing() or @rng.below(2) == 0 { continue }
     expect_pull(index + 1)
     if @rng.below(2) == 0 {
-      _ = ask("restore {index + 1}") catch :needs_repair { continue }
+      order(["restore {index + 1}"]) catch :needs_repair { continue }
     }
   }
 }
@@ -118,18 +123,18 @@ fn Day.send_mechanic(edit self) {
   first = 1 + @rng.below(64)
   last = min(first + @rng.below(8), 64)
   match @rng.below(7) {
-    0 => for id in first..=last { _ = ask("withdraw {id}") }
+    0 => for id in first..=last { order(["withdraw {id}"]) }
     1..=3 => for id in first..=last {
-      _ = ask("restore {id}") catch :needs_repair { continue }
+      order(["restore {id}"]) catch :needs_repair { continue }
     }
     4 => for id in first..=last {
-      if not @weak.has(id) { @set_grip(id, 80 + @rng.below(21)) }
+      if not @is_weak(id) { @set_grip(id, 80 + @rng.below(21)) }
     }
     5 => {
       expect_pull(first)
       @pull_some()
     }
-    else => _ = ask("wear_limit {80 + @rng.below(21)}")
+    else => order(["wear_limit {80 + @rng.below(21)}"])
   }
 }
 
@@ -137,38 +142,34 @@ fn Day.send_something(edit self) {
   if @has_mechanic { @send_mechanic() }
   id = 1 + @rng.below(64)
   match @rng.below(12) {
-    0..=1 => _ = ask("capacity {@rng.below(2881)}")
-    2 => _ = ask("capacity 2880")
+    0..=1 => order(["capacity {@rng.below(2881)}"])
+    2 => order(["capacity 2880"])
     3..=4 => {
       count = @rng.below(100)
-      _ = ask("riders {if @rng.below(2) == 0 { "valley" } else { "mountain" }} {count}")
+      order(["riders {if @rng.below(2) == 0 { "valley" } else { "mountain" }} {count}"])
     }
-    5 => _ = ask("wind {@rng.below(100)}")
-    6 => _ = ask("wind 0")
-    7 => {
-      @set_grip(id, @rng.below(80))
-      @weak.add(id)
-    }
+    5 => order(["wind {@rng.below(100)}"])
+    6 => order(["wind 0"])
+    7 => @set_grip(id, @rng.below(80))
     8 => {
-      _ = ask("repair {id}") catch :not_in_garage { return }
-      @weak.swap_remove(id)
+      order(["repair {id}"]) catch :not_in_garage { return }
       @forces[id - 1] = 100
     }
-    9 => if @rng.below(4) == 0 { _ = ask("stop") }
-    else => _ = ask("start")
+    9 => if @rng.below(4) == 0 { order(["stop"]) }
+    else => order(["start"])
   }
 }
 
 // Checks the rules on one second, and returns the poll that follows it.
 fn Day.watch_one_second(self, before: Poll) -> Poll {
-  _ = ask("advance 1")
+  order(["advance 1"])
   after = poll()
   after.expect_safe()
   for index, now in after.cabins {
     was = before.cabins[index]
-    if now.is_on_rope() and not was.is_on_rope() { expect not @weak.has(index + 1) }
+    if now.is_on_rope() and not was.is_on_rope() { expect not @is_weak(index + 1) }
     if now.is_faulty and not was.is_faulty {
-      expect @weak.has(index + 1) and field(after.status, "state") == "grip_fault"
+      expect @is_weak(index + 1) and field(after.status, "state") == "grip_fault"
     }
 
     if was.is_faulty { expect now.is_faulty }
@@ -242,14 +243,16 @@ fn expect_fleet_kept(before: Poll, after: Poll) {
 // Sends commands for a while, and then cures every grip that hasn't failed yet.
 fn run_a_day(seed: u64, commands: Int, has_mechanic: Bool = false) -> Day {
   var day = Day { rng: random.new(seed), has_mechanic }
-  _ = ask("capacity {day.rng.below(2881)}")
+  order(["capacity {day.rng.below(2881)}"])
   for _ in 0..commands {
     day.send_something()
-    _ = ask("advance {day.rng.below(120)}")
+    order(["advance {day.rng.below(120)}"])
   }
 
-  for id in copy day.weak { day.set_grip(id, 100) }
-  day.weak.clear()
+  for id in 1..=64 {
+    if day.is_weak(id) { day.set_grip(id, 100) }
+  }
+
   day
 }
 
@@ -263,26 +266,26 @@ test "every second of a random day is safe" {
 }
 
 test "the garage leaves a gap between a cabin that it feeds in and one that's arriving" {
-  for line in ["capacity 528", "advance 300", "capacity 96", "advance 272", "wind 50"] {
-    _ = ask(line)
-  }
-
-  _ = ask("capacity 2880")
-  _ = ask("advance 7")
+  order(["capacity 528", "advance 300", "capacity 96", "advance 272", "wind 50"])
+  order(["capacity 2880", "advance 7"])
   poll().expect_safe()
+}
+
+// Forecasts suppose that a stopped lift is started now, and that a storm eases to a gale now.
+fn resume_as_forecast() {
+  order(["start"])
+  if number(ask("status"), "wind") >= 90 { order(["wind 89"]) }
 }
 
 test "after any day, the lift is empty at the very second forecast" (seed: u64, commands: u8) {
   _ = run_a_day(seed, commands / 4)
-  _ = ask("capacity 0")
-  status = ask("status")
-  forecast = number(status, "clear_in")
-  _ = ask("start")
-  if number(status, "wind") >= 90 { _ = ask("wind 89") }
+  order(["capacity 0"])
+  forecast = number(ask("status"), "clear_in")
+  resume_as_forecast()
   if forecast > 0 {
-    _ = ask("advance {forecast - 1}")
+    order(["advance {forecast - 1}"])
     expect field(ask("status"), "empty") == "no"
-    _ = ask("advance 1")
+    order(["advance 1"])
   }
 
   expect field(ask("status"), "empty") == "yes"
@@ -297,13 +300,12 @@ fn expect_forecast_to_hold(meanwhile: fn()) {
     if cabin.riders > 0 { riding.add(index) }
   }
 
-  _ = ask("start")
-  if number(first.status, "wind") >= 90 { _ = ask("wind 89") }
+  resume_as_forecast()
   while left > 0 {
     expect not riding.is_empty()
     meanwhile()
     seconds = (left - 1).clamp(1, 10)
-    _ = ask("advance {seconds}")
+    order(["advance {seconds}"])
     left -= seconds
     now = poll()
     riding.retain(index => now.cabins[index].riders > 0)
@@ -313,15 +315,12 @@ fn expect_forecast_to_hold(meanwhile: fn()) {
 }
 
 fn fill_the_queues() {
-  for station in ["valley", "mountain"] { _ = ask("riders {station} 10000") }
+  for station in ["valley", "mountain"] { order(["riders {station} 10000"]) }
 }
 
 test "the forecast holds while riders go on boarding" {
   fill_the_queues()
-  for line in ["capacity {each(480, 1000, 2880)}", "wind {each(0, 60)}", "advance 1000"] {
-    _ = ask(line)
-  }
-
+  order(["capacity {each(480, 1000, 2880)}", "wind {each(0, 60)}", "advance 1000"])
   boarded = number(ask("status"), "boarded")
   expect_forecast_to_hold(() => {})
   expect number(ask("status"), "boarded") > boarded
@@ -331,7 +330,7 @@ test "after any crowded day, the forecast holds as the capacity changes" (seed: 
   fill_the_queues()
   var day = run_a_day(seed, commands / 4)
   expect_forecast_to_hold(() => {
-    if day.rng.below(10) == 0 { _ = ask("capacity {day.rng.below(2881)}") }
+    if day.rng.below(10) == 0 { order(["capacity {day.rng.below(2881)}"]) }
   })
 }
 
@@ -348,14 +347,13 @@ test "after any day, each withdrawn cabin is garaged at the second forecast" (
   fill_the_queues()
   _ = run_a_day(seed, commands / 4, has_mechanic: true)
   first = poll()
-  _ = ask("start")
-  if number(first.status, "wind") >= 90 { _ = ask("wind 89") }
+  resume_as_forecast()
 
   // It looks at each second that was forecast, and at the one before.
   var elapsed = 0
   forecasts = first.cabins.filter_map(cabin => cabin.garage_in)
   for seconds in forecasts.flat_map(due => [max(due - 1, 0), due]).sorted() {
-    _ = ask("advance {seconds - elapsed}")
+    order(["advance {seconds - elapsed}"])
     elapsed = seconds
     for index, cabin in poll().cabins {
       due = first.cabins[index].garage_in else continue
@@ -368,15 +366,15 @@ test "after any day, each withdrawn cabin is garaged at the second forecast" (
 // Two hours after the wind drops, the lift starts and any withdrawn cabins are garaged, it runs the
 // cabins that the capacity needs, and launches them evenly for two laps.
 fn expect_calm_to_settle() {
-  for line in ["wind 0", "start"] { _ = ask(line) }
+  order(["wind 0", "start"])
   if poll().cabins.filter_map(cabin => cabin.garage_in).max() is some(last) {
-    _ = ask("advance {last}")
+    order(["advance {last}"])
   }
 
-  for line in ["advance 3600", "advance 2800"] { _ = ask(line) }
+  order(["advance 3600", "advance 2800"])
   var uphill = LaunchLog {}, downhill = LaunchLog {}, cabins = 0
   for seconds in 6500..=8400 by 100 {
-    _ = ask("advance 100")
+    order(["advance 100"])
     now = poll()
     uphill.note(now.positions("uphill").map(cm => 5 * seconds - cm / 100))
     downhill.note(now.positions("downhill").map(cm => 5 * seconds - cm / 100))
@@ -396,12 +394,8 @@ test "after any day, two calm hours give even gaps at the capacity" (seed: u64, 
 
 test "after any mechanic's day, two calm hours give even gaps" (seed: u64, commands: u8) {
   _ = run_a_day(seed, commands / 4, has_mechanic: true)
-  for id in 1..=64 { _ = ask("grip {id} 100") }  // Otherwise a later test could withdraw another.
+  for id in 1..=64 { order(["grip {id} 100"]) }  // Otherwise a later test could withdraw another.
   expect_calm_to_settle()
-}
-
-fn order(lines: [Str]) {
-  for line in lines { expect ask(line) == "ok" }
 }
 
 fn open() { order(["capacity 48", "riders valley 20"]) }
@@ -429,15 +423,6 @@ test "a cabin that's withdrawn on the rope lets its riders off, and stays withdr
   expect_cabin(1, "tested=none withdrawn=yes")
   order(["restore 1"])
   expect_cabin(1, "withdrawn=no garage_in=none")
-}
-
-test "a spare for the only cabin is launched from the valley 30 s after that's garaged" {
-  open()
-  order(["advance 60", "withdraw 1", "advance 230"])
-  expect_cabin(2, "place=valley_garage")
-  order(["advance 31"])
-  expect_cabin(2, "place=uphill at=4.00 riders=8")
-  expect_lift("capacity=48 cabins=1")
 }
 
 test "a cabin that's withdrawn before boarding is launched empty" {
@@ -667,7 +652,7 @@ test "when the only cabin fails its test, its riders board a spare at second 65"
   expect_cabin(1, "place=valley_garage faulty=yes")
 }
 
-test "when the only cabin is withdrawn, a spare is fed in as soon as that's garaged" {
+test "when the only cabin is withdrawn, a spare is launched 30 s after that's garaged" {
   open()
   order(["advance 60", "withdraw 1", "advance 230"])
   expect_cabin(2, "place=valley_garage")
@@ -676,6 +661,9 @@ test "when the only cabin is withdrawn, a spare is fed in as soon as that's gara
   order(["advance 1"])
   expect_lift("boarded=16")
   expect_cabin(2, "place=valley_departure riders=8")
+  order(["advance 15"])
+  expect_cabin(2, "place=uphill at=4.00 riders=8")
+  expect_lift("capacity=48 cabins=1")
 }
 
 test "while another cabin is out, a pulled cabin's spare waits for an even gap" {
@@ -707,7 +695,7 @@ fn lose_every_cabin(loss: Loss) {
   loop {
     for id in 1..=64 {
       if loss is :pulled {
-        _ = ask("pull {id}") catch _ { continue }
+        order(["pull {id}"]) catch _ { continue }
       }
     }
 
