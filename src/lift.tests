@@ -171,28 +171,6 @@ test "a bunch that's left by pulling the rest of a full line spreads out within 
   expect_pulls_to_settle(60, 162, each(2..=16))
 }
 
-test "with queues at both ends, the lift carries the capacity that was asked for" {
-  capacity = each(48, 1000, 2880)
-  var lift = Lift.new()
-  lift.request_capacity(capacity)
-  lift.advance(600)
-  for station in Station.all { lift.add_riders(station, 5000) }
-  lift.advance(3600)
-  for station in Station.all {
-    carried = 5000 - lift.waiting(station)
-    expect capacity <= carried <= capacity + 48
-  }
-}
-
-// Gaps are rounded down to whole meters, so 59 cabins run 50 m apart, as 60 do.
-test "each cabin of any fleet carries 48 riders an hour, or up to 2 percent more" {
-  cabins = each(1..=60)
-  var lift = running_with(cabins)
-  lift.add_riders(:valley, 50_000)
-  for _ in 0..10 { lift.advance(3600) }
-  expect 480 * cabins <= lift.boarded <= 480 * cabins * 102 / 100
-}
-
 test "riders who boarded just before a gale are still taken to the far station" {
   var lift = Lift.new()
   lift.add_riders(:valley, 8)

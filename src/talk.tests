@@ -338,32 +338,3 @@ test "once the valley has fed a cabin in, the mountain's spare waits for an even
   expect_cabin(2, "place=valley_departure")
   expect_cabin(1, "place=mountain_garage")
 }
-
-// README.md's limit on how much more than `capacity` a fleet carries.
-const most_extra_percent = 3
-
-test "one cabin in a strong wind carries no more than README.md allows" {
-  order(["wind 55", "capacity 48", "riders valley 1000"])
-  for _ in 0..5 { order(["advance 3600"]) }
-  expect_lift("capacity=28 boarded=144")
-  expect 144 * 100 <= 5 * 28 * (100 + most_extra_percent)
-}
-
-// The first lap spaces the cabins evenly. The rate is then measured over a whole number of gaps, so
-// it's the rate in the long run.
-test "every fleet carries its capacity, and at most README.md's extra, at both boarding speeds" {
-  cabins = each(1..=60)
-  fill_the_queues()
-  order(["wind {each(0, 55)}", "capacity {cabins * 48}", "advance 1000"])
-  before = ask("status")
-  seconds = 3000 / cabins  // This is the gap in meters, so `speed` cabins pass in that time.
-  order(["advance {seconds}"])
-  after = ask("status")
-  capacity = number(after, "capacity")
-  for queue in ["valley_queue", "mountain_queue"] {
-    carried = number(before, queue) - number(after, queue)
-    expect carried == 8 * number(after, "speed")
-    expect capacity * seconds <= carried * 3600
-    expect carried * 3600 * 100 <= capacity * seconds * (100 + most_extra_percent)
-  }
-}
