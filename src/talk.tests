@@ -21,6 +21,7 @@ pub fn expect_lift(fields: Str) { expect_fields(ask("status"), fields) }
 
 pub fn expect_cabin(id: Int, fields: Str) { expect_fields(cabin_line(ask("poll"), id), fields) }
 
+// Opens the lift for one cabin, with more riders waiting than it has seats.
 fn open() { order(["capacity 48", "riders valley 20"]) }
 
 pub fn fill_the_queues() {
@@ -56,12 +57,80 @@ pub fn expect_forecast_to_hold(meanwhile: fn()) {
   expect riding.is_empty()
 }
 
+// ## Riders and forecasts
+
 test "the forecast holds while riders go on boarding" {
   fill_the_queues()
   order(["capacity {each(480, 1000, 2880)}", "wind {each(0, 60)}", "advance 1000"])
   boarded = number(ask("status"), "boarded")
   expect_forecast_to_hold(() => {})
   expect number(ask("status"), "boarded") > boarded
+}
+
+// ## Feeding cabins in
+
+test "when the only cabin is pulled and restored, its riders board at second 21" {
+  order(["capacity 48", "riders valley 8", "advance 5", "pull 1", "restore 1", "advance 1"])
+  expect_lift("cabins=1")
+  order(["advance 14"])
+  expect_lift("time=20 boarded=0")
+  order(["advance 1"])
+  expect_lift("boarded=8")
+  expect_cabin(1, "place=valley_departure riders=8")
+}
+
+test "a pulled cabin's launch goes unused, and if it was the only one, a spare gets a new one" {
+  open()
+  order(["advance 15", "pull 1", "advance 45"])
+  expect_lift("cabins=1 valley_queue=12 boarded=8")
+  expect_cabin(2, "place=uphill at=74.00 riders=8")
+}
+
+test "when the only cabin fails its test, its riders board a spare at second 65" {
+  order(["capacity 48", "grip 1 60", "riders valley 8", "advance 40", "start", "advance 24"])
+  expect_lift("time=64 boarded=8 alighted=8")
+  order(["advance 1"])
+  expect_lift("boarded=16")
+  expect_cabin(2, "place=valley_departure riders=8")
+  expect_cabin(1, "place=valley_garage faulty=yes")
+}
+
+test "when the only cabin is withdrawn, a spare is launched 30 s after that's garaged" {
+  open()
+  order(["advance 60", "withdraw 1", "advance 230"])
+  expect_cabin(2, "place=valley_garage")
+  order(["advance 15"])
+  expect_lift("time=305 boarded=8")
+  order(["advance 1"])
+  expect_lift("boarded=16")
+  expect_cabin(2, "place=valley_departure riders=8")
+  order(["advance 15"])
+  expect_cabin(2, "place=uphill at=4.00 riders=8")
+  expect_lift("capacity=48 cabins=1")
+}
+
+test "while another cabin is out, a pulled cabin's spare waits for an even gap" {
+  order(["capacity 96", "advance 285"])
+  expect_cabin(2, "place=valley_departure")
+  order(["pull 2", "advance 60"])
+  expect_lift("cabins=1 wanted=2")
+}
+
+test "once the valley has fed a cabin in, the mountain's spare waits for an even gap" {
+  order(["capacity 96", "advance 300", "pull 1", "pull 2", "restore 1", "restore 2", "advance 10"])
+  expect_cabin(2, "place=valley_departure")
+  expect_cabin(1, "place=mountain_garage")
+}
+
+// ## Withdrawals
+
+test "a cabin that's withdrawn before boarding is launched empty" {
+  open()
+  order(["advance 5", "withdraw 1"])
+  expect_cabin(1, "place=valley_departure garage_in=286")
+  order(["advance 55"])
+  expect_cabin(1, "place=uphill at=149.00 riders=0")
+  expect_lift("valley_queue=20 boarded=0 speed=5")
 }
 
 test "a cabin that's withdrawn on the rope lets its riders off, and stays withdrawn if repaired" {
@@ -83,15 +152,6 @@ test "a cabin that's withdrawn on the rope lets its riders off, and stays withdr
   expect_cabin(1, "tested=none withdrawn=yes")
   order(["restore 1"])
   expect_cabin(1, "withdrawn=no garage_in=none")
-}
-
-test "a cabin that's withdrawn before boarding is launched empty" {
-  open()
-  order(["advance 5", "withdraw 1"])
-  expect_cabin(1, "place=valley_departure garage_in=286")
-  order(["advance 55"])
-  expect_cabin(1, "place=uphill at=149.00 riders=0")
-  expect_lift("valley_queue=20 boarded=0 speed=5")
 }
 
 test "garage_in follows the wind, and a cabin that's restored on the rope stays in service" {
@@ -159,6 +219,20 @@ test "withdrawing every cabin closes the lift, and its riders still get off on t
   expect_lift("cabins=0 speed=5 boarded={field(before, "boarded")}")
 }
 
+// ## Wear
+
+test "a test withdraws a cabin from 80 percent to just under the limit, and not if it fails" {
+  (limit, grip, fields) = each(
+    (80, 80, "faulty=no withdrawn=no"),
+    (81, 80, "faulty=no withdrawn=yes"),
+    (100, 79, "faulty=yes withdrawn=no"),
+    (100, 99, "faulty=no withdrawn=yes"),
+    (100, 100, "faulty=no withdrawn=no"),
+  )
+  order(["wear_limit {limit}", "grip 1 {grip}", "capacity 48", "advance 31"])
+  expect_cabin(1, "tested={grip} {fields}")
+}
+
 test "a worn grip is launched and withdrawn, and can't be restored while it's worn" {
   order(["wear_limit 90", "grip 1 89"])
   open()
@@ -180,18 +254,6 @@ test "a worn grip is launched and withdrawn, and can't be restored while it's wo
   expect_cabin(1, "withdrawn=yes")
 }
 
-test "a test withdraws a cabin from 80 percent to just under the limit, and not if it fails" {
-  (limit, grip, fields) = each(
-    (80, 80, "faulty=no withdrawn=no"),
-    (81, 80, "faulty=no withdrawn=yes"),
-    (100, 79, "faulty=yes withdrawn=no"),
-    (100, 99, "faulty=no withdrawn=yes"),
-    (100, 100, "faulty=no withdrawn=no"),
-  )
-  order(["wear_limit {limit}", "grip 1 {grip}", "capacity 48", "advance 31"])
-  expect_cabin(1, "tested={grip} {fields}")
-}
-
 test "a raised limit withdraws a garaged cabin by its reading, until it's repaired and restored" {
   order(["grip 1 85", "grip 2 85", "capacity 48", "advance 60", "capacity 0", "advance 300"])
   order(["wear_limit 86"])
@@ -201,6 +263,8 @@ test "a raised limit withdraws a garaged cabin by its reading, until it's repair
   order(["repair 1", "restore 1", "wear_limit 100"])
   expect_lift("withdrawn=0")
 }
+
+// ## Pulls
 
 test "a cabin that's pulled in the valley is in that garage at once, and can be restored" {
   order(["capacity 48", "advance 5", "pull 1"])
@@ -238,6 +302,19 @@ test "a cabin that's already withdrawn can be pulled, on a stopped lift" {
   expect_lift("state=stopped cabins=0 withdrawn=1")
 }
 
+test "a cabin behind a held one can be pulled, and the lift's state stays as it was" {
+  (lines, state) = each(
+    ("wind 0", "grip_fault"),
+    ("start", "recovering"),
+    ("start,advance 1,wind 70", "running"),
+    ("start,advance 1,wind 90", "wind_hold"),
+  )
+  order(["grip 1 60", "capacity 2880", "advance 40"] + lines.split(',').list())
+  order(["pull 2"])
+  expect_lift("state={state}")
+  expect_cabin(2, "place=valley_garage withdrawn=yes")
+}
+
 test "the others keep their launches after a pull, and a spare makes up the capacity" {
   order(["capacity 1200", "advance 60", "pull 3"])
   expect_lift("capacity=144 cabins=3 wanted=25")
@@ -258,26 +335,6 @@ test "a cabin that's held at the grip test can't be pulled" {
   expect_cabin(1, "place=valley_grip_test faulty=yes tested=60 withdrawn=no")
 }
 
-test "a cabin behind a held one can be pulled, and the lift's state stays as it was" {
-  (lines, state) = each(
-    ("wind 0", "grip_fault"),
-    ("start", "recovering"),
-    ("start,advance 1,wind 70", "running"),
-    ("start,advance 1,wind 90", "wind_hold"),
-  )
-  order(["grip 1 60", "capacity 2880", "advance 40"] + lines.split(',').list())
-  order(["pull 2"])
-  expect_lift("state={state}")
-  expect_cabin(2, "place=valley_garage withdrawn=yes")
-}
-
-test "a pulled cabin's launch goes unused, and if it was the only one, a spare gets a new one" {
-  open()
-  order(["advance 15", "pull 1", "advance 45"])
-  expect_lift("cabins=1 valley_queue=12 boarded=8")
-  expect_cabin(2, "place=uphill at=74.00 riders=8")
-}
-
 test "riders who have boarded aren't pulled, and get off at the far station on time" {
   open()
   order(["advance 16"])
@@ -291,50 +348,4 @@ test "riders who have boarded aren't pulled, and get off at the far station on t
   expect ask("pull 1") fails :not_departing
   order(["advance 1"])
   expect_lift("alighted=8 empty=yes")
-}
-
-test "when the only cabin is pulled and restored, its riders board at second 21" {
-  order(["capacity 48", "riders valley 8", "advance 5", "pull 1", "restore 1", "advance 1"])
-  expect_lift("cabins=1")
-  order(["advance 14"])
-  expect_lift("time=20 boarded=0")
-  order(["advance 1"])
-  expect_lift("boarded=8")
-  expect_cabin(1, "place=valley_departure riders=8")
-}
-
-test "when the only cabin fails its test, its riders board a spare at second 65" {
-  order(["capacity 48", "grip 1 60", "riders valley 8", "advance 40", "start", "advance 24"])
-  expect_lift("time=64 boarded=8 alighted=8")
-  order(["advance 1"])
-  expect_lift("boarded=16")
-  expect_cabin(2, "place=valley_departure riders=8")
-  expect_cabin(1, "place=valley_garage faulty=yes")
-}
-
-test "when the only cabin is withdrawn, a spare is launched 30 s after that's garaged" {
-  open()
-  order(["advance 60", "withdraw 1", "advance 230"])
-  expect_cabin(2, "place=valley_garage")
-  order(["advance 15"])
-  expect_lift("time=305 boarded=8")
-  order(["advance 1"])
-  expect_lift("boarded=16")
-  expect_cabin(2, "place=valley_departure riders=8")
-  order(["advance 15"])
-  expect_cabin(2, "place=uphill at=4.00 riders=8")
-  expect_lift("capacity=48 cabins=1")
-}
-
-test "while another cabin is out, a pulled cabin's spare waits for an even gap" {
-  order(["capacity 96", "advance 285"])
-  expect_cabin(2, "place=valley_departure")
-  order(["pull 2", "advance 60"])
-  expect_lift("cabins=1 wanted=2")
-}
-
-test "once the valley has fed a cabin in, the mountain's spare waits for an even gap" {
-  order(["capacity 96", "advance 300", "pull 1", "pull 2", "restore 1", "restore 2", "advance 10"])
-  expect_cabin(2, "place=valley_departure")
-  expect_cabin(1, "place=mountain_garage")
 }
