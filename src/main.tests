@@ -2,6 +2,7 @@
 import net
 import tasks
 import server/scenarios { checkpoint, send_sigterm, wait, write_bytes }
+import ./replies { cabin_line, expect_fields, number }
 import ./sessions { Session }
 
 fn with_server(scenario: fn()) {
@@ -23,7 +24,16 @@ fn send_and_hang_up(text: Str) {
   wait(1s)
 }
 
-fn cabin_line(id: Int) -> Text { send("poller", "poll\n").lines()[id] }
+// Checks some fields of the status. It asks on the named connection, so that must still be open.
+fn expect_lift(connection: Str, fields: Str) {
+  [status] = send(connection, "status\n").lines() else panic("a status isn't one line")
+  expect status.starts_with("lift ")
+  expect_fields(status, fields)
+}
+
+fn poll() -> Text { send("poller", "poll\n") }
+
+fn expect_cabin(id: Int, fields: Str) { expect_fields(cabin_line(poll(), id), fields) }
 
 test "a new lift has every cabin in the valley garage" with scenarios {
   with_server(() => {
@@ -40,22 +50,22 @@ test "a new lift has every cabin in the valley garage" with scenarios {
 test "a poll follows a cabin around the loop and back into the garage" with scenarios {
   with_server(() => {
     expect send("a", "capacity 48\nadvance 15\n") == "ok\nok\n"
-    expect cabin_line(1).contains("place=valley_departure at=12.33")
+    expect_cabin(1, "place=valley_departure at=12.33")
     expect send("a", "advance 100\n") == "ok\n"
-    expect cabin_line(1).contains("place=uphill at=424.00")
+    expect_cabin(1, "place=uphill at=424.00")
     expect send("a", "advance 165\n") == "ok\n"
-    expect cabin_line(1).contains("place=mountain_arrival at=4.90")
+    expect_cabin(1, "place=mountain_arrival at=4.90")
     expect send("a", "advance 60\ncapacity 0\n") == "ok\nok\n"
-    expect cabin_line(1).contains("place=downhill at=99.00")
+    expect_cabin(1, "place=downhill at=99.00")
     expect send("a", "advance 241\n") == "ok\n"
-    expect cabin_line(1).contains("place=valley_garage at=0.00")
+    expect_cabin(1, "place=valley_garage at=0.00")
   })
 }
 
 test "a number that's out of range changes nothing, and the connection stays open" with scenarios {
   with_server(() => {
     expect send("a", "capacity 100\ncapacity 2881\n") == "ok\nerror out_of_range\n"
-    expect send("a", "status\n").contains(" requested=100 ")
+    expect_lift("a", "requested=100")
   })
 }
 
@@ -74,7 +84,7 @@ test "blank lines are ignored, and the stop behind them is run" with scenarios {
     expect send("a", "\n   \n\r\nstop\n") == "ok\n"
     reply = write_bytes("a", "fly\nstart\n", 1s)
     expect reply.bytes() == "error bad_command\n" and reply.is_closed()
-    expect send("b", "status\n").contains(" state=stopped ")
+    expect_lift("b", "state=stopped")
   })
 }
 
@@ -94,7 +104,7 @@ test "a whole stop is run though its sender hangs up without reading" with scena
     each((11, "stop\n", "stopped"), (199, "stop\n", "stopped"), (11, "stop", "running"))
   with_server(() => {
     send_and_hang_up("poll\n".repeat(polls) + last_line)
-    expect send("b", "status\n").contains(" state={state} ")
+    expect_lift("b", "state={state}")
   })
 }
 
@@ -144,7 +154,7 @@ test "a line that's left unfinished for a minute closes the connection, and isn'
     expect send("a", first) == "ok\n"
     expect not write_bytes("a", second, 55s).is_closed()
     expect write_bytes("a", "", 10s).is_closed()
-    expect send("b", "status\n").contains(" state=running speed=5 wind=0 requested=48 ")
+    expect_lift("b", "state=running speed=5 wind=0 requested=48")
   })
 }
 
@@ -153,7 +163,7 @@ test "a stop after an hour's silence is run" with scenarios {
     expect send("desk", "capacity 48\n") == "ok\n"
     wait(1h)
     expect send("desk", "stop\n") == "ok\n"
-    expect send("desk", "status\n").contains(" state=stopped ")
+    expect_lift("desk", "state=stopped")
   })
 }
 
@@ -168,7 +178,7 @@ test "no silence before or between lines loses a command" (pauses: List<(u16, u8
       expect send("desk", "nce 1\n") == "ok\n"
     }
 
-    expect send("desk", "status\n").starts_with("lift time={pauses.size} ")
+    expect_lift("desk", "time={pauses.size}")
   })
 }
 
@@ -176,55 +186,57 @@ test "closing brings everyone off, and the status counts down to empty" with sce
   with_server(() => {
     expect send("a", "capacity 2880\nriders valley 20\nadvance 20\ncapacity 0\n")
       == "ok\n".repeat(4)
-    expect cabin_line(1).ends_with(" riders=8 faulty=no tested=none withdrawn=no garage_in=none")
-    expect send("a", "status\n")
-      .ends_with("boarded=8 alighted=0 aboard=8 empty=no clear_in=271 wear_limit=80 withdrawn=0\n")
-    expect send("a", "advance 270\nstatus\n")
-      .ends_with("aboard=8 empty=no clear_in=1 wear_limit=80 withdrawn=0\n")
-    expect send("a", "advance 1\nstatus\n").ends_with(
-      "valley_queue=12 mountain_queue=0 boarded=8 alighted=8 aboard=0 empty=yes clear_in=0 wear_limit=80 withdrawn=0\n"
-    )
+    expect_cabin(1, "riders=8 faulty=no tested=none withdrawn=no garage_in=none")
+    expect_lift("a", "boarded=8 alighted=0 aboard=8 empty=no clear_in=271")
+    expect send("a", "advance 270\n") == "ok\n"
+    expect_lift("a", "aboard=8 empty=no clear_in=1")
+    expect send("a", "advance 1\n") == "ok\n"
+    expect_lift("a", "valley_queue=12 mountain_queue=0 boarded=8 alighted=8")
+    expect_lift("a", "aboard=0 empty=yes clear_in=0")
   })
 }
 
 test "a strong wind slows the rope, and the status shows the capacity that's lost" with scenarios {
   with_server(() => {
     expect send("a", "capacity 2400\nadvance 600\nwind 55\n") == "ok\n".repeat(3)
-    expect send("a", "status\n")
-      .contains(" speed=3 wind=55 requested=2400 capacity=1440 cabins=50 ")
+    expect_lift("a", "speed=3 wind=55 requested=2400 capacity=1440 cabins=50")
   })
 }
 
 test "a failed grip stops the lift, and its cabin is emptied, garaged and repaired" with scenarios {
   with_server(() => {
     expect send("a", "grip 1 79\nriders valley 3\ncapacity 48\nadvance 99\n") == "ok\n".repeat(4)
-    expect send("a", "status\n").contains(" state=grip_fault speed=0 ")
-    expect cabin_line(1)
+    expect_lift("a", "state=grip_fault speed=0")
+    expect cabin_line(poll(), 1)
       == "cabin id=1 place=valley_grip_test at=0.00 riders=3 faulty=yes tested=79 withdrawn=no garage_in=none"
     expect send("a", "repair 1\n") == "error not_in_garage\n"
 
-    expect send("a", "start\nadvance 3\nstatus\n").contains(" state=recovering speed=0 ")
-    expect cabin_line(1)
+    expect send("a", "start\nadvance 3\n") == "ok\nok\n"
+    expect_lift("a", "state=recovering speed=0")
+    expect cabin_line(poll(), 1)
       == "cabin id=1 place=valley_grip_test at=0.00 riders=0 faulty=yes tested=79 withdrawn=no garage_in=none"
-    expect send("a", "advance 1\nstatus\n").contains(" state=running speed=5 ")
-    expect cabin_line(1)
+    expect send("a", "advance 1\n") == "ok\n"
+    expect_lift("a", "state=running speed=5")
+    expect cabin_line(poll(), 1)
       == "cabin id=1 place=valley_garage at=0.00 riders=0 faulty=yes tested=79 withdrawn=no garage_in=none"
 
     expect send("a", "repair 1\n") == "ok\n"
-    expect cabin_line(1).ends_with(" faulty=no tested=none withdrawn=no garage_in=none")
-    expect send("a", "stop\nstatus\n").contains(" state=stopped speed=0 ")
-    expect send("a", "wind 90\nstart\nstatus\n").contains(" state=wind_hold speed=0 ")
+    expect_cabin(1, "faulty=no tested=none withdrawn=no garage_in=none")
+    expect send("a", "stop\n") == "ok\n"
+    expect_lift("a", "state=stopped speed=0")
+    expect send("a", "wind 90\nstart\n") == "ok\nok\n"
+    expect_lift("a", "state=wind_hold speed=0")
   })
 }
 
 test "a cabin's reading is what its latest test found, whatever its grip is now" with scenarios {
   with_server(() => {
     expect send("a", "grip 1 93\ncapacity 48\nadvance 30\n") == "ok\n".repeat(3)
-    expect cabin_line(1).contains(" tested=none ")
+    expect_cabin(1, "tested=none")
     expect send("a", "advance 1\ngrip 1 80\n") == "ok\nok\n"
-    expect cabin_line(1).contains(" place=uphill at=4.00 riders=0 faulty=no tested=93")
+    expect_cabin(1, "place=uphill at=4.00 riders=0 faulty=no tested=93")
     expect send("a", "advance 290\n") == "ok\n"
-    expect cabin_line(1).contains(" place=downhill at=4.00 riders=0 faulty=no tested=80")
+    expect_cabin(1, "place=downhill at=4.00 riders=0 faulty=no tested=80")
   })
 }
 
@@ -233,7 +245,7 @@ test "withdrawals may be repeated, but cabins and wear limits have their ranges"
     expect send("a", "withdraw 0\nwithdraw 65\nrestore 65\n") == "error out_of_range\n".repeat(3)
     expect send("a", "wear_limit 79\nwear_limit 101\n") == "error out_of_range\n".repeat(2)
     expect send("a", "restore 3\nwithdraw 3\nwithdraw 3\n") == "ok\n".repeat(3)
-    expect send("a", "status\n").ends_with(" wear_limit=80 withdrawn=1\n")
+    expect_lift("a", "wear_limit=80 withdrawn=1")
     expect send("a", "withdraw\n") == "error bad_command\n"
   })
 }
@@ -253,10 +265,10 @@ test "only a cabin on a departure platform is pulled, and the connection stays o
     expect send("a", "pull 0\npull 65\n") == "error out_of_range\n".repeat(2)
     expect send("a", "pull 1\n") == "error not_departing\n"
     expect send("a", "capacity 48\nadvance 60\npull 1\n") == "ok\nok\nerror not_departing\n"
-    expect cabin_line(1).contains(" place=uphill ")
+    expect_cabin(1, "place=uphill")
     expect send("a", "advance 220\npull 1\n") == "ok\nerror not_departing\n"
-    expect cabin_line(1).contains(" place=mountain_arrival ")
-    expect send("a", "status\n").ends_with(" withdrawn=0\n")
+    expect_cabin(1, "place=mountain_arrival")
+    expect_lift("a", "withdrawn=0")
     expect send("a", "pull\n") == "error bad_command\n"
   })
 }
@@ -277,7 +289,7 @@ test "clients that add riders at once can't overfill a queue" with scenarios {
     })
 
     expect replies.sorted() == ["error queue_full\n", "ok\n", "ok\n"]
-    expect send("a", "status\n").contains(" valley_queue=1000000 mountain_queue=0 ")
+    expect_lift("a", "valley_queue=1000000 mountain_queue=0")
   })
 }
 
@@ -289,7 +301,7 @@ test "a restore that races a raised wear limit can't leave a worn cabin in servi
 
     expect replies[0] == "ok\n" and replies[2] == "ok\n"
     expect replies[1] == "ok\n" or replies[1] == "error needs_repair\n"
-    expect cabin_line(1).contains(" at=199.00 riders=0 faulty=no tested=85 withdrawn=yes")
+    expect_cabin(1, "at=199.00 riders=0 faulty=no tested=85 withdrawn=yes")
   })
 }
 
@@ -300,12 +312,12 @@ test "pulls that race each other and the boarding never garage a rider" with sce
     replies = simulate(only: [], () => tasks.map_index(3, i => send("client-{i}", lines[i])))
 
     expect replies[2] == "ok\n"
-    if send("a", "status\n").contains(" boarded=0 ") {
+    if number(send("a", "status\n"), "boarded") == 0 {
       expect replies[..2].sorted() == ["error not_departing\n", "ok\n"]
-      expect cabin_line(1).contains(" place=valley_garage at=0.00 riders=0 ")
+      expect_cabin(1, "place=valley_garage at=0.00 riders=0")
     } else {
       expect replies[..2] == ["error occupied\n", "error occupied\n"]
-      expect cabin_line(1).contains(" place=valley_departure at=13.16 riders=8 ")
+      expect_cabin(1, "place=valley_departure at=13.16 riders=8")
     }
   })
 }
@@ -313,15 +325,16 @@ test "pulls that race each other and the boarding never garage a rider" with sce
 test "the lift runs in real time with no client, and advance skips ahead" with scenarios {
   with_real_time_server(() => {
     wait(100.5s)
-    expect send("a", "status\n").starts_with("lift time=100 ")
-    expect send("a", "advance 50\nstatus\n").starts_with("ok\nlift time=150 ")
+    expect_lift("a", "time=100")
+    expect send("a", "advance 50\n") == "ok\n"
+    expect_lift("a", "time=150")
   })
 }
 
 test "a manual clock stands still" with scenarios {
   with_server(() => {
     wait(100s)
-    expect send("a", "status\n").starts_with("lift time=0 ")
+    expect_lift("a", "time=0")
   })
 }
 
