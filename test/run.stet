@@ -31,6 +31,10 @@ fn Client.expect_status(edit self, part: Str) {
   if not status.contains(part) { panic("expected {part} in {status}") }
 }
 
+fn Client.expect_full_line(edit self) {
+  @expect_status(" requested=2880 capacity=2880 cabins=60 wanted=60 ")
+}
+
 fn Client.wait_for_status(edit self, part: Str) {
   for _ in 0..200 {
     if @ask("status").contains(part) { return }
@@ -47,7 +51,7 @@ fn check_the_clock(port: net.Port) {
   if client.ask("status") == before { panic("time stands still") }
 }
 
-// Two full queues take the lift about 348 hours at its greatest capacity.
+// Two full queues take the lift about 348 hours at its greatest capacity. This leaves a full line.
 fn carry_the_longest_queues(port: net.Port) {
   var client = Client(port)
   for line in ["capacity 2880", "riders valley 1000000", "riders mountain 1000000"] {
@@ -58,6 +62,7 @@ fn carry_the_longest_queues(port: net.Port) {
   client.expect_status(" boarded=2000000 alighted=2000000 aboard=0 empty=yes clear_in=0")
 }
 
+// This needs a full line, and changes nothing.
 fn poll_from_many_clients(port: net.Port) {
   var clients = List<Client>()
   for _ in 0..200 { clients.push(Client(port)) }
@@ -72,9 +77,14 @@ fn poll_from_many_clients(port: net.Port) {
   }
 }
 
-// Every grip is worn, so each cabin is withdrawn at its next test, and takes one last load.
+// This needs a full line and empty queues. Every grip is then worn, so each cabin is withdrawn at
+// its next test, and takes one last load. It leaves the line full again, the queues long and the
+// wear limit at 100.
 fn wear_out_the_whole_fleet(port: net.Port) {
   var client = Client(port)
+  client.expect_full_line()
+  client.expect_status(" valley_queue=0 mountain_queue=0 ")
+
   for id in 1..=64 { client.order("grip {id} 99") }
   for line in ["riders valley 1000000", "riders mountain 1000000", "wear_limit 100"] {
     client.order(line)
@@ -89,13 +99,17 @@ fn wear_out_the_whole_fleet(port: net.Port) {
   }
 
   client.order("advance 3600")
-  client.expect_status(" capacity=2880 cabins=60 wanted=60 ")
+  client.expect_full_line()
 }
 
-// The line is full and the queues are long. Each cabin is pulled once it's empty on a departure
-// platform, which takes half a lap. Then each of the four spares is fed in at once, and pulled.
+// This needs what `wear_out_the_whole_fleet` leaves. Each cabin is pulled once it's empty on a
+// departure platform, which takes half a lap. Then each of the four spares is fed in at once, and
+// pulled.
 fn pull_the_whole_fleet(port: net.Port) {
   var client = Client(port), pulled = 0
+  client.expect_full_line()
+  client.expect_status(" wear_limit=100 withdrawn=0")
+
   for _ in 0..360 {
     for id in 1..=64 {
       match client.ask("pull {id}") {
@@ -111,6 +125,14 @@ fn pull_the_whole_fleet(port: net.Port) {
   if pulled != 64 { panic("{pulled} cabins were pulled") }
   client.expect_status(" state=running speed=5 wind=0 requested=2880 capacity=0 cabins=0 wanted=0 ")
   client.expect_status(" aboard=0 empty=yes clear_in=0 wear_limit=100 withdrawn=64")
+}
+
+// These share one lift, and have to run in this order, since each goes on from the one before.
+fn load_one_lift(port: net.Port) {
+  carry_the_longest_queues(port)
+  poll_from_many_clients(port)
+  wear_out_the_whole_fleet(port)
+  pull_the_whole_fleet(port)
 }
 
 // Real sockets show what the system keeps of a connection that's been reset. 199 polls and a stop
@@ -185,16 +207,11 @@ fn with_server<E>(limits: List<exec.ResourceLimit>, check: fn(net.Port) fails E)
   }
 }
 
+// Each of these gets a new server, and so a new lift.
 fn main() {
-  with_server([], port => {
-    check_the_clock(port)
-    hang_up_on_a_stop(port)
-    carry_the_longest_queues(port)
-    poll_from_many_clients(port)
-    wear_out_the_whole_fleet(port)
-    pull_the_whole_fleet(port)
-  })
-
+  with_server([], check_the_clock)
+  with_server([], hang_up_on_a_stop)
+  with_server([], load_one_lift)
   if Process.system() is :linux { with_server([], hang_up_together) }
   if Process.system() is not :windows {
     with_server([exec.ResourceLimit { resource: :files, soft: 64, hard: 64 }], fill_the_server)
