@@ -79,6 +79,18 @@ test "a line that isn't a command closes the connection" with scenarios {
   })
 }
 
+test "a command may have tabs and leading zeros, but no plus sign or capitals" with scenarios {
+  with_server(() => {
+    expect send("a", "\tcapacity\t0048\t\n") == "ok\n"
+    for (connection, line) in [("b", "capacity +96\n"), ("c", "STOP\n")] {
+      reply = write_bytes(connection, line, 1s)
+      expect reply.bytes() == "error bad_command\n" and reply.is_closed()
+    }
+
+    expect_lift("a", "state=running requested=48")
+  })
+}
+
 test "blank lines are ignored, and the stop behind them is run" with scenarios {
   with_server(() => {
     expect send("a", "\n   \n\r\nstop\n") == "ok\n"

@@ -59,6 +59,27 @@ pub fn expect_forecast_to_hold(meanwhile: fn()) {
 
 // ## Riders and forecasts
 
+test "latecomers take the next cabin, though the one that's leaving has free seats" {
+  order(["capacity 1200", "riders valley 3", "advance 16", "riders valley 5", "advance 23"])
+  expect_lift("boarded=3 valley_queue=5")
+  expect_cabin(1, "place=uphill riders=3")
+  order(["advance 1"])
+  expect_cabin(2, "place=valley_departure riders=5")
+}
+
+test "a stop outlasts a storm, and the forecast follows the wind meanwhile" {
+  order(["capacity 48", "riders valley 8", "advance 60", "wind 95"])
+  expect_lift("state=wind_hold clear_in=576")
+  order(["stop", "wind 0", "advance 100"])
+  expect_lift("state=stopped clear_in=231")
+  expect_cabin(1, "place=uphill at=149.00")
+
+  order(["start", "advance 230"])
+  expect_lift("empty=no")
+  order(["advance 1"])
+  expect_lift("empty=yes alighted=8")
+}
+
 test "the forecast holds while riders go on boarding" {
   fill_the_queues()
   order(["capacity {each(480, 1000, 2880)}", "wind {each(0, 60)}", "advance 1000"])
@@ -68,6 +89,33 @@ test "the forecast holds while riders go on boarding" {
 }
 
 // ## Feeding cabins in
+
+test "a lift that's opened while it's stopped feeds no cabin in until it's started" {
+  order(["stop", "capacity 48", "riders valley 8", "advance 60"])
+  expect_lift("cabins=0 wanted=1 boarding=yes")
+  order(["start", "advance 15"])
+  expect_lift("cabins=1 boarded=0")
+  order(["advance 1"])
+  expect_lift("time=76 boarded=8")
+}
+
+test "in a strong wind, the first cabin boards at second 26 and is launched at second 51" {
+  order(["wind 55", "capacity 48", "riders valley 8", "advance 25"])
+  expect_lift("boarded=0")
+  order(["advance 1"])
+  expect_lift("boarded=8 clear_in=458")
+  order(["advance 25"])
+  expect_cabin(1, "place=uphill at=2.00")
+}
+
+test "when every cabin is withdrawn, restoring one reopens the lift" {
+  for id in 1..=64 { order(["withdraw {id}"]) }
+  order(["capacity 480", "advance 60"])
+  expect_lift("cabins=0 wanted=0 boarding=no")
+  order(["restore 64", "advance 1"])
+  expect_lift("capacity=48 cabins=1 wanted=1 boarding=yes withdrawn=63")
+  expect_cabin(64, "place=valley_departure")
+}
 
 test "when the only cabin is pulled and restored, its riders board at second 21" {
   order(["capacity 48", "riders valley 8", "advance 5", "pull 1", "restore 1", "advance 1"])

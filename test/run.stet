@@ -190,10 +190,26 @@ fn fill_the_server(port: net.Port) {
   for edit client in clients { client.expect_status(" requested={admitted} ") }
 }
 
+// A second lift exits with 2 if it has no options, and with 1 if its port is taken.
+fn check_the_exit_codes(port: net.Port) {
+  expect_exit([], 2)
+  expect_exit(["--listen", "127.0.0.1:{port}", "--manual-clock"], 1)
+  var client = Client(port)
+  client.expect_status(" state=running ")
+}
+
+fn expect_exit(options: [Text], code: Int) {
+  ended = exec.run(lift_command(options), timeout: 30s)
+  if ended.status != :exited(code) { panic("expected exit code {code}, and got {ended.code()}") }
+}
+
+fn lift_command(options: [Text]) -> exec.Command {
+  exec.any_program(Env.get("PROGRAM") else panic("PROGRAM isn't set"), options)
+}
+
 fn with_server<E>(limits: List<exec.ResourceLimit>, check: fn(net.Port) fails E) {
-  program = Env.get("PROGRAM") else panic("PROGRAM isn't set")
   port = settings.port("PORT") else panic("PORT isn't set")
-  command = exec.any_program(program, ["--listen", "127.0.0.1:{port}"])
+  command = lift_command(["--listen", "127.0.0.1:{port}"])
   :started(server) = exec.start(command, exec.Start { output: :pipe, error: :inherit, limits })
     else panic("the server didn't start")
   if Exec.stream(server, :output)?.next() is none { panic("the server didn't start") }
@@ -210,6 +226,7 @@ fn with_server<E>(limits: List<exec.ResourceLimit>, check: fn(net.Port) fails E)
 // Each of these gets a new server, and so a new lift.
 fn main() {
   with_server([], check_the_clock)
+  with_server([], check_the_exit_codes)
   with_server([], hang_up_on_a_stop)
   with_server([], load_one_lift)
   if Process.system() is :linux { with_server([], hang_up_together) }
