@@ -16,11 +16,11 @@ fn Poll.is_worn(self, cabin: SeenCabin) -> Bool {
   cabin.tested is some(force) and 80 <= force < number(@status, "wear_limit")
 }
 
-fn Poll.carrying(self) -> Int {
+fn Poll.in_service_count(self) -> Int {
   @cabins.count(c => not c.is_garaged() and not c.is_withdrawn)
 }
 
-fn Poll.available(self) -> Int { @cabins.count(c => not c.is_faulty and not c.is_withdrawn) }
+fn Poll.available_count(self) -> Int { @cabins.count(c => not c.is_faulty and not c.is_withdrawn) }
 
 fn spacings(take positions: List<Int>) -> List<Int> {
   positions.sort()
@@ -60,9 +60,9 @@ fn Poll.expect_safe(self) {
   }
 
   needed = if number(@status, "wind") < 70 { number(@status, "requested").ceil_div(48) } else { 0 }
-  expect number(@status, "wanted") == min(needed, @available())
+  expect number(@status, "wanted") == min(needed, @available_count())
   expect number(@status, "cabins") == @cabins.count(cabin => not cabin.is_garaged())
-  expect number(@status, "capacity") == @carrying() * 48 * number(@status, "speed") / 5
+  expect number(@status, "capacity") == @in_service_count() * 48 * number(@status, "speed") / 5
   expect number(@status, "withdrawn") == @cabins.count(cabin => cabin.is_withdrawn)
 }
 
@@ -223,7 +223,7 @@ fn expect_fleet_kept(before: Poll, after: Poll) {
   for index, now in after.cabins {
     was = before.cabins[index]
     if was.is_arriving() and now.is_garaged() and not was.is_withdrawn {
-      expect before.carrying() > number(after.status, "wanted")
+      expect before.in_service_count() > number(after.status, "wanted")
     }
 
     if was.is_garaged() and not now.is_garaged() {
@@ -263,7 +263,7 @@ fn expect_calm_to_settle() {
     now = poll()
     uphill.note(now.positions("uphill").map(cm => 5 * seconds - cm / 100))
     downhill.note(now.positions("downhill").map(cm => 5 * seconds - cm / 100))
-    cabins = min(number(now.status, "requested").ceil_div(48), now.available())
+    cabins = min(number(now.status, "requested").ceil_div(48), now.available_count())
     if seconds >= 7200 {
       expect now.cabins.count(cabin => not cabin.is_garaged()) == cabins
     }

@@ -27,7 +27,7 @@ pub fn LaunchLog.expect_even(self, cabins: Int, from: Int) {
   for i in first..@marks.size { expect @marks[i] - @marks[i - 1] == 3000 / cabins }
 }
 
-// Runs the lift in a calm. After `within` seconds it has `cabins` in service, and keeps them evenly
+// Runs the lift in a calm. After `within` seconds it has `cabins` out, and keeps them evenly
 // spaced for two laps. The rope never slows.
 pub fn expect_to_settle(edit lift: Lift, cabins: Int, within: Int) {
   require within % 100 == 0
@@ -37,7 +37,7 @@ pub fn expect_to_settle(edit lift: Lift, cabins: Int, within: Int) {
   for seconds in 100..=within + 1200 by 100 {
     lift.advance(100)
     expect lift.rope == start + 5 * seconds
-    if seconds >= within { expect lift.in_service() == cabins }
+    if seconds >= within { expect lift.out_count() == cabins }
     uphill.note(launched_from(lift, :valley))
     downhill.note(launched_from(lift, :mountain))
   }

@@ -111,14 +111,14 @@ pub type Lift {
   // No cabin misses the end of its place, so none runs past a grip test or an arrival platform.
   claim every cabin in @cabins { is_in_place(cabin, @rope) }
 
-  // A marked cabin is out of service, and a held one is marked.
+  // A faulty cabin is held or garaged, and a held one is faulty.
   claim every cabin in @cabins {
     if cabin.is_faulty { cabin.place is :held | :garaged } else { cabin.place is not :held }
   }
 
   // Only a repair clears the mark. Until then, the cabin stays in the station where it failed.
   claim every method except [repair] {
-    every i in 0..fleet_size { stays_out_of_service(old @cabins[i], @cabins[i]) }
+    every i in 0..fleet_size { stays_faulty(old @cabins[i], @cabins[i]) }
   }
 
   // A grip's force only changes when it's set or repaired.
@@ -210,7 +210,7 @@ spec fn none_is_held(cabins: [Cabin]) -> Bool {
   every cabin in cabins { cabin.place is not :held }
 }
 
-spec fn stays_out_of_service(was: Cabin, now: Cabin) -> Bool {
+spec fn stays_faulty(was: Cabin, now: Cabin) -> Bool {
   if was.is_faulty {
     now.is_faulty
       and now.station == was.station
@@ -250,17 +250,18 @@ spec fn are_spaced(a: Cabin, b: Cabin) -> Bool {
 
 pub fn Lift.new() -> Lift { Lift {} }
 
-pub fn Lift.in_service(self) -> Int { @cabins.count(cabin => cabin.place is not :garaged) }
+// How many cabins are out of the garages, whether or not they're withdrawn.
+pub fn Lift.out_count(self) -> Int { @cabins.count(cabin => cabin.place is not :garaged) }
 
-// How many cabins are out of the garages and not withdrawn.
-pub fn Lift.carrying(self) -> Int {
+// How many cabins are out of the garages and not withdrawn, with riders or without.
+pub fn Lift.in_service_count(self) -> Int {
   @cabins.count(cabin => cabin.place is not :garaged and not cabin.is_withdrawn)
 }
 
-pub fn Lift.withdrawn(self) -> Int { @cabins.count(cabin => cabin.is_withdrawn) }
+pub fn Lift.withdrawn_count(self) -> Int { @cabins.count(cabin => cabin.is_withdrawn) }
 
 // How many cabins the stations are working toward.
-pub fn Lift.wanted(self) -> Int {
+pub fn Lift.wanted_count(self) -> Int {
   if not weather(@wind).is_open { return 0 }
   min(pacing.cabins_for(@requested), @cabins.count(cabin => cabin.is_available()))
 }
@@ -282,7 +283,7 @@ pub fn Lift.speed(self) -> Int {
 
 pub fn Lift.waiting(self, station: Station) -> Int { @queues[Int(station)] }
 
-pub fn Lift.is_boarding(self) -> Bool { @wanted() > 0 }
+pub fn Lift.is_boarding(self) -> Bool { @wanted_count() > 0 }
 
 pub fn Lift.aboard(self) -> Int { @cabins.sum(cabin => cabin.riders) }
 
@@ -707,7 +708,7 @@ fn Lift.pass_switch(edit self, index: CabinIndex) {
 }
 
 fn Lift.should_take_out(self, station: Station) -> Bool {
-  @wanted() == 0 or (@carrying() > @wanted() and @pace(station).is_early())
+  @wanted_count() == 0 or (@in_service_count() > @wanted_count() and @pace(station).is_early())
 }
 
 // The valley comes first, so it's the one that feeds a lift with no cabin out, if it can.
@@ -717,8 +718,8 @@ fn Lift.feed_from_garages(edit self) {
     @cabins[i] == old @cabins[i] or is_fed_in(old @cabins[i], @cabins[i], @rope + 1)
   }
 
-  // This usually saves working out `wanted` for each station.
-  if @in_service() >= pacing.cabins_for(@requested) { return }
+  // This usually saves working out `wanted_count` for each station.
+  if @out_count() >= pacing.cabins_for(@requested) { return }
   @feed_from_garage(:valley)
   @feed_from_garage(:mountain)
 }
@@ -732,8 +733,8 @@ fn Lift.feed_from_garage(edit self, station: Station) {
   claim is_served(self) or every cabin in @cabins { not cabin.is_spare_at(station) }
 
   // A withdrawn cabin keeps its place in the line, so it isn't replaced until it's garaged.
-  out = @in_service()
-  if out >= @wanted() or not @is_switch_clear(station) { return }
+  out = @out_count()
+  if out >= @wanted_count() or not @is_switch_clear(station) { return }
   if out > 0 and not @pace(station).has_room(@next_arrival(station)) { return }
   index = @cabins.find_where(cabin => cabin.is_spare_at(station)) else return
 
@@ -766,7 +767,7 @@ spec fn Lift.has_room_to_book(self, index: CabinIndex) -> Bool {
 }
 
 fn Lift.pace(self, station: Station) -> Pace {
-  Pace { now: @next_mark(), last_launch: @last_launches[Int(station)], cabins: @wanted() }
+  Pace { now: @next_mark(), last_launch: @last_launches[Int(station)], cabins: @wanted_count() }
 }
 
 fn Lift.is_switch_clear(self, station: Station) -> Bool {

@@ -18,7 +18,7 @@ test "closing puts every cabin away within half a lap" {
   var lift = running_with(60)
   lift.request_capacity(0)
   lift.advance(310)
-  expect lift.in_service() == 0
+  expect lift.out_count() == 0
 }
 
 type CabinCount = Int where 0 <= it <= 60
@@ -58,7 +58,7 @@ test "cabins that all left the garage in one bunch spread out within two hours" 
   cabins = each(2..=16)
   var lift = Lift.new()
   lift.request_capacity(2880)
-  while lift.in_service() < cabins { lift.advance(1) }
+  while lift.out_count() < cabins { lift.advance(1) }
   lift.request_capacity(cabins * 48)
   expect_to_settle(edit lift, cabins, within: 7200)
 }
@@ -111,7 +111,7 @@ test "what's left of any line after a run of failed grips spreads out within two
 
 // Runs the lift until the last withdrawn cabin is garaged, which is when the two hours begin.
 fn Lift.garage_the_withdrawn(edit self) {
-  while @carrying() < @in_service() { @advance(1) }
+  while @in_service_count() < @out_count() { @advance(1) }
 }
 
 // The cabins that are kept are next to each other on the loop, which leaves the longest hole.
@@ -143,7 +143,7 @@ fn expect_pulls_to_settle(from: CabinCount, wait: Int, count: Int) {
   lift.request_capacity(2880)
   lift.advance(wait)
   var kept = Set<Int>()
-  while lift.withdrawn() < 64 - count {
+  while lift.withdrawn_count() < 64 - count {
     lift.advance(1)
     for index in 0..64 {
       if lift.cabins[index].place is not :departing(_, _) or kept.has(index) { continue }
@@ -227,7 +227,7 @@ test "a storm holds riders where they are, and they're brought off once it eases
   expect lift.is_empty() and lift.alighted == 80
 
   lift.advance(100)
-  expect lift.in_service() == 0
+  expect lift.out_count() == 0
   lift.set_wind(0)
   expect_to_settle(edit lift, 60, within: 3600)
 }
@@ -252,7 +252,7 @@ test "a grip that weakens on the way up is garaged at the top, and a spare takes
   expect lift.cabins[0]
     == Cabin { station: :mountain, place: :held, grip: 10, reading: 10, is_faulty: true }
 
-  // It has failed, so a better force isn't enough to put it back in service.
+  // It has failed, so a better force isn't enough to bring it out of the garage.
   lift.set_grip(0, 100)
   lift.start()
   lift.advance(100)
@@ -360,5 +360,5 @@ test "a withdrawn cabin that's held waits for its own riders, and one that's mov
     lift.advance(1)
   }
 
-  expect lift.in_service() == 0
+  expect lift.out_count() == 0
 }

@@ -106,7 +106,7 @@ test "every command before a bad line is run and answered, and nothing else is" 
     expected = session.outcome()
     reply = write_bytes("a", session.input(), 1s)
     expect reply.bytes().utf8_lossy() == expected.replies
-    expect reply.is_closed() == (session.bad_line is not none)
+    expect reply.is_closed() == (session.closing_line is not none)
     expect send("b", "poll\n") == expected.last_poll
   })
 }

@@ -4,9 +4,9 @@ import ./layout {
   full_speed, loop_length, max_travel, min_spacing, min_travel, seats, usual_travel,
 }
 
-const max_in_service = 60
-pub const max_capacity = capacity_of(max_in_service, full_speed)
-const full_line_gap = loop_length / max_in_service
+const full_line_cabins = 60
+pub const max_capacity = capacity_of(full_line_cabins, full_speed)
+const full_line_gap = loop_length / full_line_cabins
 
 // Riders an hour, in each direction.
 pub type Capacity = Int where 0 <= it <= max_capacity

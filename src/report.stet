@@ -26,9 +26,9 @@ pub fn status(lift: Lift) -> Text {
     "speed={lift.speed()}",
     "wind={lift.wind}",
     "requested={lift.requested}",
-    "capacity={pacing.capacity_of(lift.carrying(), lift.speed())}",
-    "cabins={lift.in_service()}",
-    "wanted={lift.wanted()}",
+    "capacity={pacing.capacity_of(lift.in_service_count(), lift.speed())}",
+    "cabins={lift.out_count()}",
+    "wanted={lift.wanted_count()}",
     "boarding={yes_or_no(lift.is_boarding())}",
     "valley_queue={lift.waiting(:valley)}",
     "mountain_queue={lift.waiting(:mountain)}",
@@ -38,7 +38,7 @@ pub fn status(lift: Lift) -> Text {
     "empty={yes_or_no(lift.is_empty())}",
     "clear_in={lift.seconds_to_clear()}",
     "wear_limit={lift.wear_limit}",
-    "withdrawn={lift.withdrawn()}",
+    "withdrawn={lift.withdrawn_count()}",
   ]
 
   "lift {fields.join(" ")}"

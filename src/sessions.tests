@@ -15,12 +15,12 @@ pub type Line =
   | refused
   | blank(spaces: Padding, has_tabs: Bool)
 
-// A line that closes the connection.
-pub table BadLine | text: Text          | error: Str {
-  unknown         | "fly"               | "bad_command"
-  control         | " \r "              | "bad_command"
-  long            | "stop".pad_end(257) | "line_too_long"
-  long_blank      | " ".repeat(257)     | "line_too_long"
+// A line that closes the connection, since it's either no command or too long.
+pub table ClosingLine | text: Text          | error: Str {
+  unknown             | "fly"               | "bad_command"
+  control             | " \r "              | "bad_command"
+  long                | "stop".pad_end(257) | "line_too_long"
+  long_blank          | " ".repeat(257)     | "line_too_long"
 }
 
 fn Line.text(self) -> Text {
@@ -34,14 +34,14 @@ fn Line.text(self) -> Text {
   }
 }
 
-// All that a client sends to a new lift. The lines behind a bad one mustn't be run.
-pub data Session { lines: List<Line>, bad_line: (BadLine, List<Line>)?, has_crlf: Bool }
+// All that a client sends to a new lift. The lines behind a closing one mustn't be run.
+pub data Session { lines: List<Line>, closing_line: (ClosingLine, List<Line>)?, has_crlf: Bool }
 
 pub fn Session.input(self) -> Text {
   var texts: List<Text> = ["capacity 48"]
   texts.append(@lines.map(line => line.text()))
-  if @bad_line is some((bad, behind)) {
-    texts.push(bad.text)
+  if @closing_line is some((closing, behind)) {
+    texts.push(closing.text)
     texts.append(behind.map(line => line.text()))
   }
 
@@ -51,10 +51,10 @@ pub fn Session.input(self) -> Text {
 // Leaves out lines until the input fits in `size` bytes.
 pub fn Session.cut_to(take self, size: Int) -> Session {
   while @input().size > size {
-    if edit @bad_line is some((_, behind)) and behind.size > 1 {
+    if edit @closing_line is some((_, behind)) and behind.size > 1 {
       _ = behind.pop()
     } else {
-      _ = @lines.pop() else panic("a bad line and one more don't fit")
+      _ = @lines.pop() else panic("a closing line and one more don't fit")
     }
   }
 
@@ -82,6 +82,6 @@ pub fn Session.outcome(self) -> Outcome {
     }
   }
 
-  if @bad_line is some((bad, _)) { replies.add("error {bad.error}\n") }
+  if @closing_line is some((closing, _)) { replies.add("error {closing.error}\n") }
   Outcome { replies, last_poll: "{report.poll(lift)}\n" }
 }
