@@ -34,8 +34,7 @@ pub type Lift {
   pub readonly boarded: Int = 0,
   pub readonly alighted: Int = 0,
   queues: [Size; 2] = [0; 2],
-  // Each station's latest booking. At first it's too long ago to hold up any cabin.
-  last_launches: [Int; 2] = [-loop_length; 2],
+  last_launches: [Int; 2] = [long_before(0); 2],  // each station's latest booking
 }
   // Nobody is ever in the garage.
   claim every cabin in @cabins {
@@ -613,7 +612,7 @@ fn Lift.move_one_meter(edit self) {
     @move_cabin(index)
   }
 
-  @feed_from_garages()
+  @feed_spares()
   prove every i in 0..fleet_size { keeps_its_riders(old @cabins[i], @cabins[i], @rope + 1) }
   prove if @is_stopped {
     any i in 0..fleet_size { @cabins[i].is_faulty and not old @cabins[i].is_faulty }
@@ -712,7 +711,7 @@ fn Lift.should_take_out(self, station: Station) -> Bool {
 }
 
 // The valley comes first, so it's the one that feeds a lift with no cabin out, if it can.
-fn Lift.feed_from_garages(edit self) {
+fn Lift.feed_spares(edit self) {
   claim is_served(self)
   claim every i in 0..fleet_size {
     @cabins[i] == old @cabins[i] or is_fed_in(old @cabins[i], @cabins[i], @rope + 1)
@@ -720,11 +719,12 @@ fn Lift.feed_from_garages(edit self) {
 
   // This usually saves working out `wanted_count` for each station.
   if @out_count() >= pacing.cabins_for(@requested) { return }
-  @feed_from_garage(:valley)
-  @feed_from_garage(:mountain)
+  @feed_if_short(:valley)
+  @feed_if_short(:mountain)
 }
 
-fn Lift.feed_from_garage(edit self, station: Station) {
+// Feeds a spare from this station's garage, in one of two ways, if too few cabins are out.
+fn Lift.feed_if_short(edit self, station: Station) {
   claim every i in 0..fleet_size {
     @cabins[i] == old @cabins[i] or is_fed_in(old @cabins[i], @cabins[i], @rope + 1)
   }
@@ -734,14 +734,34 @@ fn Lift.feed_from_garage(edit self, station: Station) {
 
   // A withdrawn cabin keeps its place in the line, so it isn't replaced until it's garaged.
   out = @out_count()
-  if out >= @wanted_count() or not @is_switch_clear(station) { return }
-  if out > 0 and not @pace(station).has_room(@next_arrival(station)) { return }
-  index = @cabins.find_where(cabin => cabin.is_spare_at(station)) else return
+  if out >= @wanted_count() { return }
+  if out == 0 { @feed_at_once(station) } else { @feed_into_gap(station) }
+}
 
-  // With no cabin out there's no gap to keep, so the station books as it does on a new lift.
-  if out == 0 { @last_launches[Int(station)] = @rope - loop_length }
+// With no cabin out there's no gap to keep, so the station books as it does on a new lift.
+fn Lift.feed_at_once(edit self, station: Station) {
+  proved require @out_count() == 0 and @wanted_count() > 0
+
+  index = @first_spare(station) else return
+  @last_launches[Int(station)] = long_before(@rope)
   @book_launch(index)
 }
+
+// While any cabin is out, a spare waits for a clear switch and an even gap.
+fn Lift.feed_into_gap(edit self, station: Station) {
+  if not @is_switch_clear(station) { return }
+  if not @pace(station).has_room(@next_arrival(station)) { return }
+  index = @first_spare(station) else return
+  @book_launch(index)
+}
+
+fn Lift.first_spare(self, station: Station) -> Int? {
+  @cabins.find_where(cabin => cabin.is_spare_at(station))
+}
+
+// A mark so far behind `rope` that a launch there would hold up no cabin. It stands in as the
+// latest booking of a station that has no cabin to follow.
+fn long_before(rope: Int) -> Int { rope - loop_length }
 
 // Moves a cabin from the switch to the departure platform.
 fn Lift.book_launch(edit self, index: CabinIndex) {
