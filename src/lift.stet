@@ -1,8 +1,8 @@
 // The whole lift and its rules. Nothing here reads a clock or a socket.
 import ./cabin { Cabin, CabinIndex, Grip, Station, WearLimit, fleet_size, min_grip }
 import ./layout {
-  arrival_travel, boarding_lead, line_length, loop_length, max_travel, min_spacing, min_travel,
-  seats, switch_clearance,
+  arrival_travel, boarding_lead, line_length, loop_length, max_travel, min_travel, seats,
+  switch_clearance,
 }
 import ./pacing { Capacity, Pace }
 import ./ride {
@@ -72,19 +72,8 @@ pub type Lift {
     every i in 0..fleet_size { garage_seconds(self, i) == garage_seconds(old self, i) }
   }
 
-  // Cabins on the same line, or booked for it, are at least the minimum spacing apart.
-  claim every i in 0..fleet_size {
-    every j in 0..fleet_size {
-      if i != j { are_spaced(@cabins[i], @cabins[j]) }
-    }
-  }
-
-  // No launch comes after its station's latest booking, so the next need only keep clear of that.
-  claim every cabin in @cabins {
-    if launch_mark(cabin) is some(mark) { mark <= @last_launches[Int(cabin.station)] }
-  }
-
-  // No bunch is tighter than a full line. The limit on evening out depends on that.
+  // Cabins on the same line, or booked for it, keep the minimum spacing. In fact no bunch is
+  // tighter than a full line, and the limit on evening out depends on that.
   claim every i in 0..fleet_size {
     every j in 0..fleet_size {
       if i != j { keep_their_distance(@cabins[i], @cabins[j]) }
@@ -104,6 +93,7 @@ pub type Lift {
   }
 
   // No station books a launch that's beyond its conveyor's range, or pushes a later cabin's there.
+  // No launch comes after its station's latest booking, so the next need only keep clear of that.
   claim every cabin in @cabins { fits_bookings(cabin, @last_launches) }
   claim max(@last_launches[0], @last_launches[1]) <= @rope + 1 + max_travel
 
@@ -230,21 +220,6 @@ spec fn is_fed_in(was: Cabin, now: Cabin, rope: Int) -> Bool {
   was.is_spare_at(now.station)
     and now == Cabin { ..was, place: now.place }
     and launch >= rope + min_travel
-}
-
-spec fn launch_mark(cabin: Cabin) -> Int? {
-  match cabin.place {
-    :departing(_, mark) | :on_rope(mark) => mark
-    :garaged | :arriving(_) | :held => none
-  }
-}
-
-spec fn are_spaced(a: Cabin, b: Cabin) -> Bool {
-  if a.station == b.station and launch_mark(a) is some(x) and launch_mark(b) is some(y) {
-    x - y >= min_spacing or y - x >= min_spacing
-  } else {
-    true
-  }
 }
 
 pub fn Lift.new() -> Lift { Lift {} }

@@ -1,11 +1,14 @@
 // How near cabins may come to each other, in terms for the lift's claims. None of this is built,
 // and it calls none of the code that it judges.
 import ./cabin { Cabin, Station }
-import ./layout { arrival_travel, line_length, max_travel, min_travel }
+import ./layout { arrival_travel, line_length, max_travel, min_spacing, min_travel }
 import ./ride { arrival_mark, destination }
 
 // The gap between cabins when all 60 are running, from README.md.
 const full_line_gap = 50
+
+// So cabins that `keep_their_distance` keep the minimum spacing.
+claim full_line_gap >= min_spacing
 
 // The rope's travel in which the slowest conveyor moves a cabin by its own length, 2 m.
 const cabin_travel = 20
@@ -58,7 +61,7 @@ pub spec fn leaves_room_for(cabin: Cabin, station: Station, launch: Int) -> Bool
 }
 
 // The cabin's travel to its launch is within the conveyor's range, and so can its next one be.
-// `last_launches` has each station's latest booking.
+// `last_launches` has each station's latest booking, which is no earlier than this cabin's.
 pub spec fn fits_bookings(cabin: Cabin, last_launches: [Int; 2]) -> Bool {
   arrival = arrival_mark(cabin) else return true
   launch = arrival - arrival_travel - line_length
