@@ -1,19 +1,19 @@
 // The whole lift and its rules. Nothing here reads a clock or a socket.
 import ./cabin { Cabin, CabinIndex, Grip, Station, WearLimit, fleet_size, min_grip }
 import ./layout {
-  arrival_travel, boarding_lead, line_length, loop_length, max_travel, min_travel, seats,
-  switch_clearance,
+  arrival_travel, boarding_lead, line_length, loop_length, max_travel, seats, switch_clearance,
 }
 import ./pacing { Capacity, Pace }
 import ./ride {
   after_recovering, has_unloaded, is_served, keeps_its_riders, seconds_left, speed_in, turns_around,
 }
 import ./traffic {
-  can_follow, clear_the_switch, fits_bookings, is_clear_of_switch, keep_their_distance,
-  leaves_room_for,
+  can_follow, clear_the_switch, fits_bookings, is_clear_of_switch, is_fed_in, is_in_place, is_spare,
+  keep_their_distance, leaves_room_for,
 }
 import ./upkeep {
-  garage_seconds, heads_for_garage, is_worn, nears_garages, records_its_test, stays_withdrawn,
+  garage_seconds, heads_for_garage, is_worn, nears_garages, none_is_held, records_its_test,
+  stays_faulty, stays_withdrawn, takes_its_test,
 }
 import ./wind { Wind, weather }
 
@@ -186,41 +186,6 @@ pub type Lift {
       any i in 0..fleet_size { @cabins[i].is_faulty and not old @cabins[i].is_faulty }
     }
   }
-
-spec fn is_in_place(cabin: Cabin, rope: Int) -> Bool {
-  match cabin.place {
-    :arriving(mark) | :departing(_, mark) => rope < mark
-    :on_rope(launched_at) => rope < launched_at + line_length
-    :garaged | :held => true
-  }
-}
-
-spec fn none_is_held(cabins: [Cabin]) -> Bool {
-  every cabin in cabins { cabin.place is not :held }
-}
-
-spec fn stays_faulty(was: Cabin, now: Cabin) -> Bool {
-  if was.is_faulty {
-    now.is_faulty
-      and now.station == was.station
-      and (now.place == was.place or now.place is :garaged)
-  }
-}
-
-// A cabin only leaves the departure platform by its grip test, which it passes at 80 percent.
-spec fn takes_its_test(was: Cabin, now: Cabin, rope: Int) -> Bool {
-  :departing(_, launch) = was.place else return true
-  if rope < launch { return now.place == was.place }
-  if was.grip >= 80 { now.place is :on_rope(mark) and mark == launch } else { now.place is :held }
-}
-
-// A spare has left the garage, and has the whole departure platform ahead of it.
-spec fn is_fed_in(was: Cabin, now: Cabin, rope: Int) -> Bool {
-  :departing(_, launch) = now.place else return false
-  was.is_spare_at(now.station)
-    and now == Cabin { ..was, place: now.place }
-    and launch >= rope + min_travel
-}
 
 pub fn Lift.new() -> Lift { Lift {} }
 
@@ -705,7 +670,7 @@ fn Lift.feed_if_short(edit self, station: Station) {
   }
 
   // If the lift is open and this garage has a spare, some cabin is now out.
-  claim is_served(self) or every cabin in @cabins { not cabin.is_spare_at(station) }
+  claim is_served(self) or every cabin in @cabins { not is_spare(cabin, station) }
 
   // A withdrawn cabin keeps its place in the line, so it isn't replaced until it's garaged.
   out = @out_count()
@@ -753,7 +718,9 @@ fn Lift.book_launch(edit self, index: CabinIndex) {
   @last_launches[Int(station)] = launch_at
 }
 
-// There's room for a cabin that's at the switch now, and for each that's coming after it.
+// There's room for a cabin that's at the switch now, and for each that's coming after it. This is
+// what `book_launch` needs of its callers, so it's about private fields and the launch that it
+// picks.
 spec fn Lift.has_room_to_book(self, index: CabinIndex) -> Bool {
   station = @cabins[index].station
   launch = @pace(station).next_launch()

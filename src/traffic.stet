@@ -1,5 +1,5 @@
-// How near cabins may come to each other, in terms for the lift's claims. None of this is built,
-// and it calls none of the code that it judges.
+// Where cabins may be, how they're fed in and how near they may come to each other, in terms for
+// the lift's claims. None of this is built, and it calls none of the code that it judges.
 import ./cabin { Cabin, Station }
 import ./layout { arrival_travel, line_length, max_travel, min_spacing, min_travel }
 import ./ride { arrival_mark, destination }
@@ -71,6 +71,31 @@ pub spec fn fits_bookings(cabin: Cabin, last_launches: [Int; 2]) -> Bool {
   }
 
   is_in_range and launch <= last_launches[1 - ahead] and can_follow(last_launches[ahead], arrival)
+}
+
+// The cabin hasn't reached the end of its place.
+pub spec fn is_in_place(cabin: Cabin, rope: Int) -> Bool {
+  match cabin.place {
+    :arriving(mark) | :departing(_, mark) => rope < mark
+    :on_rope(launched_at) => rope < launched_at + line_length
+    :garaged | :held => true
+  }
+}
+
+// The cabin is in this station's garage, and is neither faulty nor withdrawn.
+pub spec fn is_spare(cabin: Cabin, station: Station) -> Bool {
+  cabin.station == station
+    and cabin.place is :garaged
+    and not cabin.is_faulty
+    and not cabin.is_withdrawn
+}
+
+// A spare has left the garage, and has the whole departure platform ahead of it.
+pub spec fn is_fed_in(was: Cabin, now: Cabin, rope: Int) -> Bool {
+  :departing(_, launch) = now.place else return false
+  is_spare(was, now.station)
+    and now == Cabin { ..was, place: now.place }
+    and launch >= rope + min_travel
 }
 
 // Cabins a and b each cross the 25 m departure platform at a steady speed. So if b is well behind a

@@ -4,6 +4,26 @@ import ./cabin { Cabin, CabinIndex, fleet_size }
 import ./lift { Lift }
 import ./ride { arrival_mark, destination, seconds_until }
 
+// A cabin only leaves the departure platform by its grip test, which it passes at 80 percent.
+pub spec fn takes_its_test(was: Cabin, now: Cabin, rope: Int) -> Bool {
+  :departing(_, launch) = was.place else return true
+  if rope < launch { return now.place == was.place }
+  if was.grip >= 80 { now.place is :on_rope(mark) and mark == launch } else { now.place is :held }
+}
+
+pub spec fn none_is_held(cabins: [Cabin]) -> Bool {
+  every cabin in cabins { cabin.place is not :held }
+}
+
+// A faulty cabin keeps its mark, and goes nowhere but that station's garage.
+pub spec fn stays_faulty(was: Cabin, now: Cabin) -> Bool {
+  if was.is_faulty {
+    now.is_faulty
+      and now.station == was.station
+      and (now.place == was.place or now.place is :garaged)
+  }
+}
+
 // From README.md: the reading is at least 80, and under the limit.
 pub spec fn is_worn(cabin: Cabin, limit: Int) -> Bool {
   cabin.reading is some(force) and 80 <= force < limit
