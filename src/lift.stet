@@ -23,6 +23,8 @@ pub type Crowd = Int where 0 <= it <= max_queue
 pub type Refusal = queue_full | not_in_garage | needs_repair | not_departing | occupied
 pub type Motion = running | stopped | grip_fault | recovering | wind_hold
 
+// The claims below this type are the rules that always hold, by subject. What a command does is
+// claimed on its own method, and what time does on `advance`.
 pub type Lift {
   pub readonly seconds: Int = 0,
   pub readonly rope: Int = 0,  // the odometer: how many meters the rope has moved
@@ -36,6 +38,96 @@ pub type Lift {
   queues: [Size; 2] = [0; 2],
   last_launches: [Int; 2] = [long_before(0); 2],  // each station's latest booking
 }
+  // ## Grips
+  // No cabin with a weak grip is launched. One that's on the rope is still on the same ride.
+  claim every method {
+    every i in 0..fleet_size {
+      if old @cabins[i].grip < min_grip and @cabins[i].place is :on_rope(_) {
+        @cabins[i].place == old @cabins[i].place and @cabins[i].station == old @cabins[i].station
+      }
+    }
+  }
+
+  // Only a weak grip fails its test, and that stops the lift.
+  claim every method {
+    every i in 0..fleet_size {
+      if @cabins[i].is_faulty and not old @cabins[i].is_faulty {
+        @cabins[i].grip < min_grip and @cabins[i].place is :held and @is_stopped
+      }
+    }
+  }
+
+  // A faulty cabin is held or garaged, and a held one is faulty.
+  claim every cabin in @cabins {
+    if cabin.is_faulty { cabin.place is :held | :garaged } else { cabin.place is not :held }
+  }
+
+  // Only a repair clears the mark. Until then, the cabin stays in the station where it failed.
+  claim every method except [repair] {
+    every i in 0..fleet_size { stays_faulty(old @cabins[i], @cabins[i]) }
+  }
+
+  // A grip's force only changes when it's set or repaired.
+  claim every method except [set_grip, repair] {
+    every i in 0..fleet_size { @cabins[i].grip == old @cabins[i].grip }
+  }
+
+  // ## Stops
+
+  // The lift stops whenever a cabin comes to be held.
+  claim every method {
+    every i in 0..fleet_size {
+      if @cabins[i].place is :held and old @cabins[i].place is not :held { @is_stopped }
+    }
+  }
+
+  // Apart from `stop`, only a failed grip stops the lift.
+  claim every method except [stop] {
+    if @is_stopped and not old @is_stopped {
+      any i in 0..fleet_size { @cabins[i].is_faulty and not old @cabins[i].is_faulty }
+    }
+  }
+
+  // Only `start` undoes a stop.
+  claim every method except [start] {
+    if old @is_stopped { @is_stopped }
+  }
+
+  // ## Spacing
+
+  // Cabins on the same line, or booked for it, keep the minimum spacing. In fact no bunch is
+  // tighter than a full line, and the limit on evening out depends on that.
+  claim every i in 0..fleet_size {
+    every j in 0..fleet_size {
+      if i != j { keep_their_distance(@cabins[i], @cabins[j]) }
+    }
+  }
+
+  // Cabins enter a departure platform one clear of the other. `report.cabins_never_touch` uses
+  // this.
+  claim every i in 0..fleet_size {
+    every j in 0..fleet_size {
+      if i != j { clear_the_switch(@cabins[i], @cabins[j]) }
+    }
+  }
+
+  // None is on a departure platform before the meter in which it passes the switch.
+  claim every cabin in @cabins {
+    if cabin.place is :departing(entered_at, _) { entered_at <= @rope + 1 }
+  }
+
+  // No station books a launch that's beyond its conveyor's range, or pushes a later cabin's there.
+  // No launch comes after its station's latest booking, so the next need only keep clear of that.
+  claim every cabin in @cabins { fits_bookings(cabin, @last_launches) }
+
+  // The latest booking is itself within that range.
+  claim max(@last_launches[0], @last_launches[1]) <= @rope + 1 + max_travel
+
+  // No cabin misses the end of its place, so none runs past a grip test or an arrival platform.
+  claim every cabin in @cabins { is_in_place(cabin, @rope) }
+
+  // ## Riders
+
   // Nobody is ever in the garage.
   claim every cabin in @cabins {
     if cabin.place is :garaged { cabin.riders == 0 }
@@ -61,6 +153,8 @@ pub type Lift {
     }
   }
 
+  // ## Forecasts
+
   // Only time and the wind change how long a cabin's riders have left.
   claim every pub method except [advance, set_wind] {
     every i in 0..fleet_size { seconds_left(self, i) == seconds_left(old self, i) }
@@ -72,82 +166,16 @@ pub type Lift {
     every i in 0..fleet_size { garage_seconds(self, i) == garage_seconds(old self, i) }
   }
 
-  // Cabins on the same line, or booked for it, keep the minimum spacing. In fact no bunch is
-  // tighter than a full line, and the limit on evening out depends on that.
-  claim every i in 0..fleet_size {
-    every j in 0..fleet_size {
-      if i != j { keep_their_distance(@cabins[i], @cabins[j]) }
-    }
-  }
+  // ## Withdrawals and wear
 
-  // Cabins enter a departure platform one clear of the other. `report.cabins_never_touch` uses
-  // this.
-  claim every i in 0..fleet_size {
-    every j in 0..fleet_size {
-      if i != j { clear_the_switch(@cabins[i], @cabins[j]) }
-    }
-  }
-
-  claim every cabin in @cabins {
-    if cabin.place is :departing(entered_at, _) { entered_at <= @rope + 1 }
-  }
-
-  // No station books a launch that's beyond its conveyor's range, or pushes a later cabin's there.
-  // No launch comes after its station's latest booking, so the next need only keep clear of that.
-  claim every cabin in @cabins { fits_bookings(cabin, @last_launches) }
-  claim max(@last_launches[0], @last_launches[1]) <= @rope + 1 + max_travel
-
-  // No cabin misses the end of its place, so none runs past a grip test or an arrival platform.
-  claim every cabin in @cabins { is_in_place(cabin, @rope) }
-
-  // A faulty cabin is held or garaged, and a held one is faulty.
-  claim every cabin in @cabins {
-    if cabin.is_faulty { cabin.place is :held | :garaged } else { cabin.place is not :held }
-  }
-
-  // Only a repair clears the mark. Until then, the cabin stays in the station where it failed.
-  claim every method except [repair] {
-    every i in 0..fleet_size { stays_faulty(old @cabins[i], @cabins[i]) }
-  }
-
-  // A grip's force only changes when it's set or repaired.
-  claim every method except [set_grip, repair] {
-    every i in 0..fleet_size { @cabins[i].grip == old @cabins[i].grip }
-  }
-
-  // No cabin with a weak grip is launched. One that's on the rope is still on the same ride.
-  claim every method {
-    every i in 0..fleet_size {
-      if old @cabins[i].grip < min_grip and @cabins[i].place is :on_rope(_) {
-        @cabins[i].place == old @cabins[i].place and @cabins[i].station == old @cabins[i].station
-      }
-    }
-  }
-
-  // Only a weak grip fails its test, and that stops the lift.
-  claim every method {
-    every i in 0..fleet_size {
-      if @cabins[i].is_faulty and not old @cabins[i].is_faulty {
-        @cabins[i].grip < min_grip and @cabins[i].place is :held and @is_stopped
-      }
-    }
-  }
-
-  // The lift stops whenever a cabin comes to be held.
-  claim every method {
-    every i in 0..fleet_size {
-      if @cabins[i].place is :held and old @cabins[i].place is not :held { @is_stopped }
-    }
+  // Until it's restored, nobody boards a withdrawn cabin, and it never leaves a garage.
+  claim every method except [restore] {
+    every i in 0..fleet_size { stays_withdrawn(old @cabins[i], @cabins[i]) }
   }
 
   // Every worn cabin is withdrawn.
   claim every cabin in @cabins {
     if is_worn(cabin, @wear_limit) { cabin.is_withdrawn }
-  }
-
-  // Until it's restored, nobody boards a withdrawn cabin, and it never leaves a garage.
-  claim every method except [restore] {
-    every i in 0..fleet_size { stays_withdrawn(old @cabins[i], @cabins[i]) }
   }
 
   // The lift only withdraws a cabin by itself when a test finds its grip worn.
@@ -159,35 +187,28 @@ pub type Lift {
     }
   }
 
-  // Apart from a repair, a reading only changes as time passes, and only to the grip's force.
+  // Apart from a repair, a reading only changes to the grip's force.
   claim every method except [repair] {
     every i in 0..fleet_size {
       @cabins[i].reading == old @cabins[i].reading or @cabins[i].reading == @cabins[i].grip
     }
   }
 
+  // It only does so as time passes.
   claim every pub method except [advance, repair] {
     every i in 0..fleet_size { @cabins[i].reading == old @cabins[i].reading }
   }
+
+  // ## Settings
 
   // The wind, the capacity and the wear limit stay as they were last set.
   claim every method except [set_wind] { @wind == old @wind }
   claim every method except [request_capacity] { @requested == old @requested }
   claim every method except [set_wear_limit] { @wear_limit == old @wear_limit }
 
-  // Only `start` undoes a stop.
-  claim every method except [start] {
-    if old @is_stopped { @is_stopped }
-  }
-
-  // Apart from `stop`, only a failed grip stops the lift.
-  claim every method except [stop] {
-    if @is_stopped and not old @is_stopped {
-      any i in 0..fleet_size { @cabins[i].is_faulty and not old @cabins[i].is_faulty }
-    }
-  }
-
 pub fn Lift.new() -> Lift { Lift {} }
+
+// ## What a poll shows
 
 // How many cabins are out of the garages, whether or not they're withdrawn.
 pub fn Lift.out_count(self) -> Int { @cabins.count(cabin => cabin.place is not :garaged) }
@@ -269,6 +290,8 @@ fn seconds_to_recover(riders: Int) -> Int { riders + 1 }
 fn Lift.most_held_riders(self) -> Int? {
   @cabins.filter(cabin => cabin.place is :held).map(cabin => cabin.riders).max()
 }
+
+// ## Commands
 
 pub fn Lift.add_riders(edit self, station: Station, count: Crowd) {
   if @waiting(station) + count > max_queue { fail Refusal.queue_full }
@@ -399,6 +422,8 @@ pub fn Lift.start(edit self) {
 
   @is_stopped = false
 }
+
+// ## The passing of time
 
 pub fn Lift.advance(edit self, seconds: Int) {
   // Nothing moves on a stopped lift, and time alone doesn't start it.
@@ -649,6 +674,8 @@ fn Lift.pass_switch(edit self, index: CabinIndex) {
 fn Lift.should_take_out(self, station: Station) -> Bool {
   @wanted_count() == 0 or (@in_service_count() > @wanted_count() and @pace(station).is_early())
 }
+
+// ## Feeding and booking
 
 // The valley comes first, so it's the one that feeds a lift with no cabin out, if it can.
 fn Lift.feed_spares(edit self) {
