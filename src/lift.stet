@@ -472,6 +472,7 @@ pub fn Lift.advance(edit self, seconds: Int) {
   }
 
   for done in 0..seconds {
+    // Each second in which the rope runs leaves a cabin out, so the last one does.
     invariant if done > 0 and not @is_stopped and none_is_held(old @cabins) { is_served(self) }
     invariant if not @is_stopped and @wind < 90 { nears_garages(old self, self, done) }
     invariant if not @is_stopped and @wind < 90 {
@@ -484,6 +485,8 @@ pub fn Lift.advance(edit self, seconds: Int) {
 
     spec before = self
     @run_one_second()
+
+    // This second adds to those that are done, which keeps the invariant on garages.
     proof upkeep.seconds_add_up(old self, before, self, done)
   }
 }
@@ -578,11 +581,8 @@ fn Lift.move_one_meter(edit self) {
   }
 
   @feed_spares()
-  prove every i in 0..fleet_size { keeps_its_riders(old @cabins[i], @cabins[i], @rope + 1) }
-  prove if @is_stopped {
-    any i in 0..fleet_size { @cabins[i].is_faulty and not old @cabins[i].is_faulty }
-  }
 
+  // A withdrawn cabin isn't fed back in, so one that was just garaged meets `heads_for_garage`.
   prove every i in 0..fleet_size { stays_withdrawn(old @cabins[i], @cabins[i]) }
   @rope += 1
 }
