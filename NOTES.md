@@ -18,11 +18,9 @@ None is open.
 ## Other rules
 These are the rules that neither SPEC.md nor README.md gives.
 
-- Anyone who can reach the port may send any command, including those meant for tests, and may take every connection.
 - The minute for an unfinished line runs from the last byte that arrived. The connection is then closed with no message.
 - On a full server, a connection that has never sent anything can usually be displaced after 5 s. It then gets `server_full`.
 - The 256 bytes apply to a blank line too, so a longer one gets `line_too_long`.
-- Each run of the program begins a new lift, which is running but closed, with every cabin in the valley garage.
 - The lift wants the fewest cabins that make up the capacity, and adds none for a rope that the wind has slowed. If too few are neither faulty nor withdrawn, the request is still accepted, and those that are left share the loop evenly.
 - A spare is fed in only while `cabins`, which counts the withdrawn that are still out, is below `wanted`. A sound cabin that isn't withdrawn is put away only while those that are out and not withdrawn exceed `wanted`.
 - Cabins are put away at whichever station they're in, and fed from either garage, lowest number first.

@@ -47,6 +47,22 @@ test "a new lift has every cabin in the valley garage" with scenarios {
   })
 }
 
+test "README.md's ordinary day runs as shown" with scenarios {
+  with_server(() => {
+    expect send("a", "capacity 1200\nriders valley 20\nadvance 120\n") == "ok\n".repeat(3)
+    expect send("a", "status\n")
+      == "lift time=120 state=running speed=5 wind=0 requested=1200 capacity=288 cabins=6 wanted=25 boarding=yes "
+        + "valley_queue=0 mountain_queue=0 boarded=20 alighted=0 aboard=20 empty=no clear_in=219 wear_limit=80 withdrawn=0\n"
+    expect cabin_line(poll(), 1)
+      == "cabin id=1 place=uphill at=449.00 riders=8 faulty=no tested=100 withdrawn=no garage_in=none"
+
+    expect send("a", "capacity 0\nadvance 219\n") == "ok\nok\n"
+    expect send("a", "status\n")
+      == "lift time=339 state=running speed=5 wind=0 requested=0 capacity=144 cabins=3 wanted=0 boarding=no "
+        + "valley_queue=0 mountain_queue=0 boarded=20 alighted=20 aboard=0 empty=yes clear_in=0 wear_limit=80 withdrawn=0\n"
+  })
+}
+
 test "a poll follows a cabin around the loop and back into the garage" with scenarios {
   with_server(() => {
     expect send("a", "capacity 48\nadvance 15\n") == "ok\nok\n"
